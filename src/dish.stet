@@ -1,0 +1,52 @@
+// The dish holds the two chemicals that a pattern grows from, with one cell for each stitch.
+import random
+
+pub type Count = Int where 1 <= it <= 1 << 48  // No list can be longer.
+
+pub data Hat { stitches: Count, rows: Count }
+
+// Gray-Scott's u is the food, and its v is the dye that eats it. Both are in 65,536ths.
+pub data Cell { food: u16, dye: u16 }
+
+// The rows go from the brim up, and each row's last cell is next to its first.
+pub data Dish { hat: Hat, cells: List<Cell> } where cells.size == hat.stitches * hat.rows
+
+const bare = Cell { food: 65_535, dye: 0 }
+const drop_side = 4
+const stitches_per_drop = 120
+
+// Returns the starting pattern, which is square drops of dye at places that the seed chooses.
+pub fn seeded(hat: Hat, seed: u64) -> Dish {
+  var rng = random.new(seed), cells = List.filled(hat.stitches * hat.rows, bare)
+  for _ in 0..cells.size.ceil_div(stitches_per_drop) {
+    first_stitch = rng.below(hat.stitches)
+    first_row = rng.below(hat.rows)
+    for row in first_row..min(first_row + drop_side, hat.rows) {
+      for stitch in first_stitch..first_stitch + drop_side {
+        // Uneven dye keeps a drop from growing symmetrically.
+        dye = u16(rng.between(16_384, 24_575))
+        cells[row * hat.stitches + stitch % hat.stitches] = Cell { food: 32_768, dye }
+      }
+    }
+  }
+
+  Dish { hat, cells }
+}
+
+pub fn Dish.row(self, row: Size) -> [Cell] {
+  require row < @hat.rows
+
+  @cells[row * @hat.stitches..(row + 1) * @hat.stitches]
+}
+
+// Moves every cell around the hat, toward the higher stitch numbers if `distance` is positive.
+pub fn Dish.shifted(self, distance: Int) -> Dish {
+  cut = @hat.stitches - distance.floor_mod(@hat.stitches)
+  var cells = List<Cell>()
+  for row in 0..@hat.rows {
+    cells.extend(@row(row)[cut..])
+    cells.extend(@row(row)[..cut])
+  }
+
+  Dish { hat: @hat, cells }
+}
