@@ -3,8 +3,8 @@ import server/scenarios { CommandResult, run_command }
 
 fn with_tool(scene: fn()) { scenarios.run(main, autostart: false, scene) }
 
-test "prints the starting pattern" with scenarios {
+test "with no steps, it prints the starting pattern" with scenarios {
   with_tool(() => {
-    expect run_command("3 1") == CommandResult { stdout: "###\n" }
+    expect run_command("3 1 spots --steps 0") == CommandResult { stdout: "###\n" }
   })
 }

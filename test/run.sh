@@ -2,5 +2,5 @@
 # Runs the built program, $PROGRAM, on a typical hat.
 set -eu
 
-"$PROGRAM" 120 60 > chart
+"$PROGRAM" 120 60 spots --steps 100 > chart
 test "$(grep -cE '^[.#]{120}$' chart)" = 60
