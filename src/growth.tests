@@ -100,7 +100,7 @@ test "shifting the start just shifts what grows" (
 }
 
 test "an even dish follows Gray-Scott's equations, to within rounding" {
-  (pattern, f, k) = each((Pattern.spots, 0.030, 0.060), (Pattern.mazes, 0.060, 0.063))
+  (pattern, f, k) = each((Pattern.spots, 0.048, 0.0665), (Pattern.mazes, 0.060, 0.063))
   (u, v) = (each(0.25, 0.5, 0.875), each(0.0, 0.125, 0.5))
   level = Cell { food: u16(nearest_level(u)), dye: u16(nearest_level(v)) }
   start = Dish { hat: Hat { stitches: 3, rows: 2 }, cells: List.filled(6, level) }

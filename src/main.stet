@@ -25,7 +25,7 @@ fn main() -> u8 {
     Console.print(
       grown.row(row)
         .reversed()
-        .map(cell => if cell.dye > options.pattern.threshold { "#" } else { "." })
+        .map(cell => if options.pattern.yarn(cell.dye) is :contrast { "#" } else { "." })
         .join("")
     )
   }

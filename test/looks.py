@@ -1,0 +1,39 @@
+#!/usr/bin/env python3
+"""Grows full-size charts with the built program, and checks that they look like their pattern."""
+import os
+import subprocess
+
+
+def contrast_stitches(stitches, rows, pattern, seed):
+    command = [os.environ["PROGRAM"], str(stitches), str(rows), pattern, "--seed", str(seed)]
+    lines = subprocess.check_output(command, text=True).splitlines()
+    return {(x, y) for y, line in enumerate(lines) for x, symbol in enumerate(line) if symbol == "#"}
+
+
+def shape_sizes(contrast, stitches):
+    """Returns the size of each group of stitches that touch, even across the join."""
+    left, sizes = set(contrast), []
+    while left:
+        shape = [left.pop()]
+        for x, y in shape:
+            touching = {((x + dx) % stitches, y + dy) for dx in (-1, 0, 1) for dy in (-1, 0, 1)}
+            shape.extend(touching & left)
+            left -= touching
+        sizes.append(len(shape))
+    return sizes
+
+
+# Small hats get the most seeds, since that's where a pattern is likeliest to die out.
+for stitches, rows, seeds in [(120, 60, 2), (72, 30, 3), (64, 20, 8)]:
+    for pattern in ["spots", "mazes"]:
+        for seed in range(1, seeds + 1):
+            case = (stitches, rows, pattern, seed)
+            contrast = contrast_stitches(*case)
+            assert 0.2 < len(contrast) / (stitches * rows) < 0.6, case
+
+            # A rosette has about 35 stitches, so a shape of over 80 is a winding line.
+            in_lines = sum(size for size in shape_sizes(contrast, stitches) if size > 80)
+            if pattern == "spots":
+                assert in_lines < len(contrast) / 3, case
+            else:
+                assert in_lines > len(contrast) * 2 / 3, case
