@@ -1,0 +1,28 @@
+fn knit(symbols: Str) -> List<Yarn> {
+  symbols.bytes.map(symbol => if symbol == '#' { Yarn.contrast } else { Yarn.main })
+}
+
+fn spans(symbols: Str, limit: Size) -> List<(Int, Int)> {
+  long_strands(knit(symbols), limit).map(strand => (Int(strand.first), Int(strand.length)))
+}
+
+test "a strand at the limit is fine, and a longer one isn't" {
+  expect spans("#...#.", 3) == []
+  expect spans("#....#.", 3) == [(1, 4)]
+}
+
+test "both yarns are carried" { expect spans("####.....", 3) == [(0, 4), (4, 5)] }
+
+test "two short ends make one long strand across the join" {
+  expect spans("..#.#..", 3) == [(5, 4)]
+  expect spans("..#.#.", 3) == []
+}
+
+test "two long ends are listed once" { expect spans("....#....", 3) == [(5, 8)] }
+
+test "a row of one color is one strand" {
+  expect spans(each("....", "####"), 3) == [(0, 4)]
+  expect spans("...", 3) == []
+  expect spans("#", 0) == [(0, 1)]
+  expect spans("", 0) == []
+}
