@@ -57,6 +57,92 @@ pub fn long_strands(row: [Yarn], limit: Size) -> List<Strand> {
   found
 }
 
+// Says for each stitch whether a strand that's longer than `limit` passes behind it.
+pub fn flags(row: [Yarn], limit: Size) -> List<Bool> {
+  claim result.size == row.size
+
+  // Wherever a knitter starts counting, more than `limit` stitches of one color are all flagged.
+  claim every first in 0..row.size {
+    every length in 1..=row.size {
+      every stitch in 0..row.size {
+        if is_run(row, first, length)
+            and length > limit
+            and distance(first, stitch, row.size) < length {
+          result[stitch]
+        }
+      }
+    }
+  }
+
+  // No stitch is flagged for nothing.
+  claim every stitch in 0..row.size {
+    if result[stitch] {
+      any strand in long_strands(row, limit) { covers(strand, stitch, row.size) }
+    }
+  }
+
+  found = long_strands(row, limit)
+  var flagged = List.filled(row.size, false)
+  for done, strand in found {
+    invariant flagged.size == row.size
+    invariant every stitch in 0..row.size {
+      flagged[stitch] == any i in 0..done { covers(found[i], stitch, row.size) }
+    }
+
+    flag(edit flagged, strand)
+  }
+
+  prove every first in 0..row.size {
+    every length in 1..=row.size {
+      if is_run(row, first, length) {
+        whole = strand_around(row, first, length)
+        is_strand(row, whole.0, whole.1) and whole.1 >= length
+      }
+    }
+  }
+
+  flagged
+}
+
+fn flag(edit flagged: [Bool], strand: Strand) {
+  require strand.first < flagged.size, strand.length <= flagged.size
+  claim every stitch in 0..flagged.size {
+    flagged[stitch] == ((old flagged)[stitch] or covers(strand, stitch, flagged.size))
+  }
+
+  for passed in 0..strand.length {
+    invariant every stitch in 0..flagged.size {
+      flagged[stitch]
+        == ((old flagged)[stitch] or distance(strand.first, stitch, flagged.size) < passed)
+    }
+
+    flagged[around(strand.first + passed, flagged.size)] = true
+  }
+}
+
+spec fn covers(strand: Strand, stitch: Int, size: Int) -> Bool {
+  distance(strand.first, stitch, size) < strand.length
+}
+
+// Every run is part of a strand, which is found by stretching the run at both ends.
+spec fn strand_around(row: [Yarn], first: Int, length: Int) -> (Int, Int) {
+  require is_run(row, first, length)
+  decreases row.size - length
+  claim is_strand(row, result.0, result.1) and result.1 >= length
+  claim every stitch in 0..row.size {
+    if distance(first, stitch, row.size) < length {
+      distance(result.0, stitch, row.size) < result.1
+    }
+  }
+
+  if length == row.size { return (0, length) }
+  before = if first == 0 { row.size - 1 } else { first - 1 }
+  after = if first + length < row.size { first + length } else { first + length - row.size }
+  if row[before] == row[first] { return strand_around(row, before, length + 1) }
+  if row[after] == row[first] { return strand_around(row, first, length + 1) }
+  (first, length)
+}
+
 // Returns none unless a strand begins at `first`.
 fn strand_length(row: [Yarn], first: Size) -> Size? {
   require first < row.size

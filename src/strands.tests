@@ -26,3 +26,28 @@ test "a row of one color is one strand" {
   expect spans("#", 0) == [(0, 1)]
   expect spans("", 0) == []
 }
+
+test "flags go on across the join" {
+  expect flags(knit("..#.#.."), 3) == [true, true, false, false, false, true, true]
+}
+
+type Limit = Int where 0 <= it <= 6
+
+test "a stitch is flagged just if counting both ways from it passes the limit" (
+  row: List<Yarn>,
+  limit: Limit,
+) {
+  flagged = flags(row, limit)
+  for stitch, yarn in row {
+    var alike = 1
+    for direction in [-1, 1] {
+      var at = stitch + direction
+      while alike < row.size and row[at.floor_mod(row.size)] == yarn {
+        alike += 1
+        at += direction
+      }
+    }
+
+    expect flagged[stitch] == (alike > limit)
+  }
+}
