@@ -1,5 +1,7 @@
 // hatchart STITCHES ROWS PATTERN
 import cli
+import io
+import ./chart { Chart }
 import ./dish { Count, Hat }
 import ./growth
 import ./pattern { Pattern }
@@ -9,6 +11,7 @@ data Options {
   stitches: Count,       // the stitches around the hat
   rows: Count,           // the rows of the chart
   pattern: Pattern,      // spots or mazes
+  limit: Size = 7,       // flag strands that pass behind more than N stitches
   seed: u64 = 1,         // each seed grows a different chart
   steps: Size = 20_000,  // how long the pattern grows
   shift: Int = 0,        // move the pattern N stitches to the left, around the hat
@@ -21,14 +24,16 @@ fn main() -> u8 {
   hat = Hat { stitches: options.stitches, rows: options.rows }
   start = dish.seeded(hat, options.seed).shifted(options.shift)
   grown = growth.grow(start, options.pattern, options.steps)
-  for row in reverse 0..hat.rows {
-    Console.print(
-      grown.row(row)
-        .reversed()
-        .map(cell => if options.pattern.yarn(cell.dye) is :contrast { "#" } else { "." })
-        .join("")
-    )
+  knitted = Chart(grown, options.pattern)
+  io.with_stdout(add => add(heading(options) + knitted.text(options.limit))) catch e {
+    return io.report(1, "hatchart: the chart is incomplete: {e}")
   }
 
   0
+}
+
+// The command that grows this chart again.
+fn heading(options: Options) -> Text {
+  "hatchart {options.stitches} {options.rows} {options.pattern.name} --limit {options.limit}"
+    + " --seed {options.seed} --steps {options.steps} --shift {options.shift}\n\n"
 }

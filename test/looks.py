@@ -1,13 +1,14 @@
 #!/usr/bin/env python3
 """Grows full-size charts with the built program, and checks that they look like their pattern."""
 import os
+import re
 import subprocess
 
 
 def contrast_stitches(stitches, rows, pattern, seed):
     command = [os.environ["PROGRAM"], str(stitches), str(rows), pattern, "--seed", str(seed)]
-    lines = subprocess.check_output(command, text=True).splitlines()
-    return {(x, y) for y, line in enumerate(lines) for x, symbol in enumerate(line) if symbol == "#"}
+    lines = re.findall(r"^([-.#@]+) \d+$", subprocess.check_output(command, text=True), re.M)
+    return {(x, y) for y, line in enumerate(lines) for x, mark in enumerate(line) if mark in "#@"}
 
 
 def shape_sizes(contrast, stitches):

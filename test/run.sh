@@ -3,4 +3,4 @@
 set -eu
 
 "$PROGRAM" 120 60 spots --steps 100 > chart
-test "$(grep -cE '^[.#]{120}$' chart)" = 60
+test "$(grep -cE '^[-.#@]{120} [0-9]+$' chart)" = 60
