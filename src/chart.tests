@@ -27,3 +27,19 @@ test "row 1 is at the bottom, stitch 1 is on the right, and flags keep their col
 expect ruler(1) == ("1", "|")
 expect ruler(21) == (" 20        10       1", " |         |        |")
 expect ruler(100).0.starts_with("100       90 ")
+
+test "each long strand is listed with the yarn that's carried, its stitches and its length" {
+  chart = chart_of(["####.....#.#", "##..##..##..", "............", "....#.#.####"])
+  expect chart.strand_list(3) == """
+    5 strands are longer than 3 stitches. Catch the yarn that's named as you knit these stitches.
+    Row 1: contrast 5-9 (5); main 12-4 (5, across the join)
+    Row 3: contrast 1-12 (12, all the way around)
+    Row 4: contrast 1-4 (4); main 9-12 (4)
+
+    """
+  expect chart.strand_list(11).starts_with("1 strand is longer than 11 stitches.")
+  expect chart.strand_list(12) == "No strand is longer than 12 stitches.\n"
+}
+
+expect chart_of(["..", ".."]).is_one_color() and chart_of(["##"]).is_one_color()
+expect not chart_of(["..", "##"]).is_one_color()

@@ -25,8 +25,13 @@ fn main() -> u8 {
   start = dish.seeded(hat, options.seed).shifted(options.shift)
   grown = growth.grow(start, options.pattern, options.steps)
   knitted = Chart(grown, options.pattern)
-  io.with_stdout(add => add(heading(options) + knitted.text(options.limit))) catch e {
+  text = "{heading(options)}\n{knitted.text(options.limit)}\n{knitted.strand_list(options.limit)}"
+  io.with_stdout(add => add(text)) catch e {
     return io.report(1, "hatchart: the chart is incomplete: {e}")
+  }
+
+  if knitted.is_one_color() {
+    io.print_error("hatchart: the chart came out in one color. Try another --seed or a larger hat.")
   }
 
   0
@@ -35,5 +40,5 @@ fn main() -> u8 {
 // The command that grows this chart again.
 fn heading(options: Options) -> Text {
   "hatchart {options.stitches} {options.rows} {options.pattern.name} --limit {options.limit}"
-    + " --seed {options.seed} --steps {options.steps} --shift {options.shift}\n\n"
+    + " --seed {options.seed} --steps {options.steps} --shift {options.shift}\n"
 }

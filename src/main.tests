@@ -59,3 +59,13 @@ test "a wrong command line is refused" with scenarios {
       == CommandResult { exit_code: 2, stderr: "hatchart: {message} (see --help)\n" }
   })
 }
+
+test "a pattern that dies out is printed with a warning" with scenarios {
+  with_tool(() => {
+    ran = run_command("1 1 spots --steps 500")
+    expect ran.exit_code == 0 and ran.stdout.contains("\n. 1\n")
+    expect ran.stderr
+      == "hatchart: the chart came out in one color. Try another --seed or a larger hat.\n"
+    expect run_command("30 9 spots --steps 20").stderr == ""
+  })
+}
