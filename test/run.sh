@@ -1,6 +1,17 @@
 #!/bin/sh
-# Runs the built program, $PROGRAM, on a typical hat.
+# Checks the built program's vector code on whole hats. Each checksum is of what the program prints
+# when it's built with `plain_grow`, from src/growth.tests, in place of `grow`.
 set -eu
 
-"$PROGRAM" 120 60 spots --steps 100 > chart
-test "$(grep -cE '^[-.#@]{120} [0-9]+$' chart)" = 60
+expect_checksum() {
+  expected=$1
+  shift
+  "$PROGRAM" "$@" > chart
+  actual=$(cksum < chart)
+  [ "$actual" = "$expected" ] || { echo "$*: expected $expected, but got $actual"; exit 1; }
+}
+
+expect_checksum '3481598875 10076' 120 60 spots
+expect_checksum '1051263254 13538' 120 60 mazes
+expect_checksum '472384799 4376' 97 23 mazes --seed 42 --shift 50
+expect_checksum '21841136 1690652' 1000 1000 spots --steps 20

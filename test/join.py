@@ -1,0 +1,45 @@
+#!/usr/bin/env python3
+"""Reads a typical hat's printed chart as a knitter would, with the join in several places."""
+import os
+import re
+import subprocess
+
+STITCHES, ROWS, LIMIT = 120, 60, 5
+
+
+def read_chart(pattern, shift):
+    """Returns each row's symbols from stitch 1 on, and the strands that are listed."""
+    arguments = f"{STITCHES} {ROWS} {pattern} --limit {LIMIT} --shift {shift}".split()
+    text = subprocess.check_output([os.environ["PROGRAM"], *arguments], text=True)
+    rows = {int(row): marks[::-1] for marks, row in re.findall(r"^([-.#@]+) (\d+)$", text, re.M)}
+    listed = [
+        (int(row), yarn, int(first), int(last), int(length))
+        for row, line in re.findall(r"^Row (\d+): (.*)$", text, re.M)
+        for yarn, first, last, length in re.findall(r"(\w+) (\d+)-(\d+) \((\d+)", line)
+    ]
+    return rows, listed
+
+
+def expected_strands(row, marks):
+    """Cuts the ring where its color changes, and checks the flags on each run."""
+    colors = marks.replace("-", ".").replace("@", "#")
+    cut = next((at for at in range(STITCHES) if colors[at] != colors[at - 1]), 0)
+    for run in re.finditer(r"\.+|#+", colors[cut:] + colors[:cut]):
+        stitches = [(cut + at) % STITCHES for at in range(*run.span())]
+        is_long = len(stitches) > LIMIT
+        assert all((marks[at] in "-@") == is_long for at in stitches), (row, marks)
+        if is_long:
+            carried = "contrast" if run[0][0] == "." else "main"
+            yield row, carried, stitches[0] + 1, stitches[-1] + 1, len(stitches)
+
+
+for pattern in ["spots", "mazes"]:
+    charts = {shift: read_chart(pattern, shift) for shift in [0, 1, 67]}
+    unshifted = charts[0][0]
+    assert sorted(unshifted) == list(range(1, ROWS + 1))
+    for shift, (rows, listed) in charts.items():
+        assert rows == {row: marks[-shift:] + marks[:-shift] for row, marks in unshifted.items()}
+        assert sorted(listed) == sorted(
+            strand for row, marks in rows.items() for strand in expected_strands(row, marks)
+        )
+        assert any(last < first for _, _, first, last, _ in listed), "no strand crosses the join"
