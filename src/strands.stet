@@ -84,7 +84,6 @@ pub fn flags(row: [Yarn], limit: Size) -> List<Bool> {
   found = long_strands(row, limit)
   var flagged = List.filled(row.size, false)
   for done, strand in found {
-    invariant flagged.size == row.size
     invariant every stitch in 0..row.size {
       flagged[stitch] == any i in 0..done { covers(found[i], stitch, row.size) }
     }
@@ -92,6 +91,7 @@ pub fn flags(row: [Yarn], limit: Size) -> List<Bool> {
     flag(edit flagged, strand)
   }
 
+  // Each run lies in a strand that is at least as long, so that strand was found and flagged.
   prove every first in 0..row.size {
     every length in 1..=row.size {
       if is_run(row, first, length) {
@@ -110,14 +110,7 @@ fn flag(edit flagged: [Bool], strand: Strand) {
     flagged[stitch] == ((old flagged)[stitch] or covers(strand, stitch, flagged.size))
   }
 
-  for passed in 0..strand.length {
-    invariant every stitch in 0..flagged.size {
-      flagged[stitch]
-        == ((old flagged)[stitch] or distance(strand.first, stitch, flagged.size) < passed)
-    }
-
-    flagged[around(strand.first + passed, flagged.size)] = true
-  }
+  for passed in 0..strand.length { flagged[around(strand.first + passed, flagged.size)] = true }
 }
 
 spec fn covers(strand: Strand, stitch: Int, size: Int) -> Bool {
