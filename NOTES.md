@@ -20,3 +20,10 @@
 ## Other rules
 - A strand's length is the number of stitches that it passes behind. One that's exactly as long as
   the limit isn't flagged.
+- The first line of the output is the command that grows the same chart again.
+- The pattern repeats about every 10 stitches on any hat, and a stitch is taken to be square. Spots
+  can die out on a very small hat, or a band of only a few rows. A chart of one color is still
+  printed, with a warning on standard error, and the exit code is 0.
+- A negative `--shift` moves the pattern to the right.
+- Only memory limits a hat's size. A wrong command line exits with 2, output that can't be written
+  with 1, and running out of memory with 102.
