@@ -1,5 +1,6 @@
 import random
-import ./dish { Hat }
+import ./dish { Cell, Hat }
+import ./grid { lanes }
 
 type Stitches = Int where 1 <= it <= 70
 type Rows = Int where 1 <= it <= 5
@@ -71,6 +72,11 @@ test "grows exactly what the plain version grows" (
 test "matches the plain version wherever the join falls in a vector" {
   start = noisy_dish(Hat { stitches: each(1..=2 * lanes + 2), rows: 3 }, 7)
   expect grow(start, :mazes, 4) == plain_grow(start, :mazes, 4)
+}
+
+test "matches the plain version on rows that are long enough to have a spare vector" {
+  start = noisy_dish(Hat { stitches: each(222, 223, 256), rows: 3 }, 7)
+  expect grow(start, :spots, 3) == plain_grow(start, :spots, 3)
 }
 
 test "matches the plain version after drifting all the way around the hat" {
