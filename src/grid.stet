@@ -70,6 +70,26 @@ pub fn Grid.cells(self) -> List<Cell> {
   cells
 }
 
+// Saves the levels in `saved`, from stitch 1 on, and returns whether it held the same ones already.
+pub fn Grid.save(self, edit saved: List<u16>) -> Bool {
+  (size, stride) = (ring_size(@stitches), row_stride(@stitches))
+  var is_same = not saved.is_empty(), at: Size = 0
+  saved.grow_to(2 * @stitches * @rows, 0)
+  first_stitch = @stitches - @turn
+  for row in 0..@rows {
+    for ring in [stride * row, stride * row + size] {
+      for (from, to) in [(first_stitch, @stitches), (0, first_stitch)] {
+        levels = @levels[ring + from..ring + to]
+        is_same = is_same and saved[at..at + levels.size] == levels
+        saved[at..at + levels.size].copy_from(levels)
+        at += levels.size
+      }
+    }
+  }
+
+  is_same
+}
+
 pub simd fn Grid.advance(edit self, pattern: Pattern, steps: Size) {
   (stitches, size, stride) = (@stitches, ring_size(@stitches), row_stride(@stitches))
   top = stride * (@rows - 1)

@@ -5,6 +5,7 @@ import ./grid { lanes }
 type Stitches = Int where 1 <= it <= 70
 type Rows = Int where 1 <= it <= 5
 type Steps = Int where 0 <= it <= 6
+type Lap = Int where 1 <= it <= 7
 
 // The plain version, which goes a stitch at a time and shares no arithmetic with `grow`.
 fn plain_grow(start: Dish, pattern: Pattern, steps: Size) -> Dish {
@@ -62,11 +63,12 @@ test "grows exactly what the plain version grows" (
   stitches: Stitches,
   rows: Rows,
   steps: Steps,
+  lap: Lap,
   pattern: Pattern,
   seed: u64,
 ) {
   start = noisy_dish(Hat { stitches, rows }, seed)
-  expect grow(start, pattern, steps) == plain_grow(start, pattern, steps)
+  expect grow(start, pattern, steps, lap) == plain_grow(start, pattern, steps)
 }
 
 test "matches the plain version wherever the join falls in a vector" {
@@ -90,6 +92,32 @@ test "matches the plain version at the highest and lowest levels" {
   start = Dish { hat: Hat { stitches: 2, rows: 2 }, cells: List.filled(4, cell) }
   pattern = each(Pattern.all)
   expect grow(start, pattern, 2) == plain_grow(start, pattern, 2)
+}
+
+// From step 208 on, this one swaps between two sets of levels.
+fn flickering_dish() -> Dish { dish.seeded(Hat { stitches: 9, rows: 4 }, 10) }
+
+test "skipping laps keeps a flickering pattern in step" {
+  even = plain_grow(flickering_dish(), :mazes, 240)
+  odd = plain_grow(even, :mazes, 1)
+  expect odd != even and plain_grow(odd, :mazes, 1) == even
+
+  // An odd lap never ends as it began, so nothing may be skipped.
+  for lap in [1, 2, 3, 4, 9, 18] {
+    expect grow(flickering_dish(), :mazes, 300, lap) == even
+    expect grow(flickering_dish(), :mazes, 301, lap) == odd
+  }
+
+  // These only end because laps are skipped.
+  expect grow(flickering_dish(), :mazes, 1 << 50) == even
+  expect grow(flickering_dish(), :mazes, (1 << 50) + 1) == odd
+}
+
+test "a pattern hasn't settled while its food still changes" {
+  var cells = List.filled(12, Cell { food: 65_535, dye: 0 })
+  cells[each(0..12)].food = 0
+  start = Dish { hat: Hat { stitches: 4, rows: 3 }, cells }
+  expect grow(start, :spots, 9, lap: 2) == plain_grow(start, :spots, 9)
 }
 
 test "shifting the start just shifts what grows" (
