@@ -15,25 +15,33 @@ const neighbors = 2  // A strip reads this many cells beyond those that it write
 
 type Vector = [u16; lanes]
 
+// A band of a hat's rows, which may have a margin below and above. A margin is a copy of the next
+// band's nearest rows, and lets this one take a step for each of them before it needs a new copy.
+//
 // Each row is a ring of food and then a ring of dye. A ring takes whole vectors, and repeats its
 // first two levels after its last, which joins the sides. The padding after those is computed too,
 // but never reaches a stitch.
 pub type Grid {
   stitches: Count,
-  rows: Count,
+  below: Size,  // rows of margin
+  own: Size,
+  above: Size,
   levels: List<u16>,
-  turn: Size = 0,  // The stitch that each ring now begins with.
 }
 
-// Where a strip lies in the levels, as offsets from its food in the grid's first row.
-data Strip { first: Size, dye: Size, stride: Size, top: Size }
+// Which levels a step changes. Each is the offset of a row, apart from `dye`, which is where a
+// row's dye begins in it.
+data Sweep { below: Size, bottom: Size, top: Size, above: Size, stride: Size, dye: Size }
 
-pub fn Grid.new(start: Dish) -> Grid {
-  (stitches, rows) = (start.hat.stitches, start.hat.rows)
+// Takes the rows `from..to`, and a margin on each side where the hat goes on.
+pub fn Grid.new(start: Dish, from: Size, to: Size, margin: Size) -> Grid {
+  stitches = start.hat.stitches
+  below = if from > 0 { margin } else { 0 }
+  above = if to < start.hat.rows { margin } else { 0 }
   (size, stride) = (ring_size(stitches), row_stride(stitches))
-  var levels = List.filled(stride * rows + neighbors, u16(0))
-  for row in 0..rows {
-    food = stride * row
+  var levels = List.filled(stride * (below + to - from + above) + neighbors, u16(0))
+  for row in from..to {
+    food = stride * (below + row - from)
     for stitch, cell in start.row(row) {
       levels[food + stitch] = cell.food
       levels[food + size + stitch] = cell.dye
@@ -43,7 +51,7 @@ pub fn Grid.new(start: Dish) -> Grid {
     close_ring(edit levels, food + size, stitches)
   }
 
-  Grid { stitches, rows, levels }
+  Grid { stitches, below, own: to - from, above, levels }
 }
 
 fn ring_size(stitches: Count) -> Size { (stitches + neighbors).round_up(lanes) }
@@ -55,30 +63,29 @@ fn row_stride(stitches: Count) -> Size {
   if size < 256 { 2 * size } else { 2 * size + lanes }
 }
 
-// Returns the cells row by row, each from stitch 1 on.
-pub fn Grid.cells(self) -> List<Cell> {
+// Adds the band's own cells to `cells`. `age` is the number of steps that it has taken.
+pub fn Grid.append_cells(self, age: Size, edit cells: List<Cell>) {
   (size, stride) = (ring_size(@stitches), row_stride(@stitches))
-  var cells = List.filled(@stitches * @rows, Cell { food: 0, dye: 0 })
-  for row in 0..@rows {
-    var stitch = @turn
-    for food in stride * row..stride * row + @stitches {
-      cells[row * @stitches + stitch] = Cell { food: @levels[food], dye: @levels[food + size] }
-      stitch = if stitch + 1 < @stitches { stitch + 1 } else { 0 }
+  first = (-age).floor_mod(@stitches)
+  for row in @below..@below + @own {
+    food = stride * row
+    for (from, to) in [(first, @stitches), (0, first)] {
+      for at in food + from..food + to {
+        cells.push(Cell { food: @levels[at], dye: @levels[at + size] })
+      }
     }
   }
-
-  cells
 }
 
-// Saves the levels in `saved`, from stitch 1 on, and returns whether it held the same ones already.
-pub fn Grid.save(self, edit saved: List<u16>) -> Bool {
+// Saves the band's own levels, from stitch 1 on, and returns whether `saved` held them already.
+pub fn Grid.save(self, age: Size, edit saved: List<u16>) -> Bool {
   (size, stride) = (ring_size(@stitches), row_stride(@stitches))
   var is_same = not saved.is_empty(), at: Size = 0
-  saved.grow_to(2 * @stitches * @rows, 0)
-  first_stitch = @stitches - @turn
-  for row in 0..@rows {
+  saved.grow_to(2 * @stitches * @own, 0)
+  first = (-age).floor_mod(@stitches)
+  for row in @below..@below + @own {
     for ring in [stride * row, stride * row + size] {
-      for (from, to) in [(first_stitch, @stitches), (0, first_stitch)] {
+      for (from, to) in [(first, @stitches), (0, first)] {
         levels = @levels[ring + from..ring + to]
         is_same = is_same and saved[at..at + levels.size] == levels
         saved[at..at + levels.size].copy_from(levels)
@@ -90,40 +97,100 @@ pub fn Grid.save(self, edit saved: List<u16>) -> Bool {
   is_same
 }
 
-pub simd fn Grid.advance(edit self, pattern: Pattern, steps: Size) {
-  (stitches, size, stride) = (@stitches, ring_size(@stitches), row_stride(@stitches))
-  top = stride * (@rows - 1)
-  last_first = (stitches - 1) / lanes * lanes
-  edit levels = @levels[..]
-  for _ in 0..steps {
-    for first in 0..last_first by lanes {
-      step_strip(edit levels, Strip { first, dye: size, stride, top }, pattern, none)
-    }
+// The levels in a parcel of rows for another band. It leaves out any vector that's only padding.
+pub fn parcel_size(stitches: Count, rows: Size) -> Size { 2 * rows * stitches.round_up(lanes) }
 
-    step_strip(edit levels, Strip { first: last_first, dye: size, stride, top }, pattern, stitches)
-  }
-
-  @turn = (@turn + steps) % stitches
+// Packs the rows that the bands below and above need for their margins.
+pub simd fn Grid.pack(self, edit lower: [u16], edit upper: [u16]) {
+  @pack_rows(@below, @below, edit lower)
+  @pack_rows(@below + @own - @above, @above, edit upper)
 }
 
-// Steps one strip in every row. Each row is blurred sideways once, before it's overwritten, and
-// that blur stays in registers for the three rows that need it. The last strip is given the number
-// of stitches, and closes the rings as it goes, which is free while the vector units are busy.
-inline fn step_strip(edit levels: [u16], strip: Strip, pattern: Pattern, stitches: Size?) {
-  require strip.top + strip.dye + strip.first + lanes + neighbors <= levels.size
-  require (stitches else 0) <= strip.first + lanes
+// Fills the margins with what the bands below and above have packed.
+pub simd fn Grid.unpack(edit self, lower: [u16], upper: [u16]) {
+  @unpack_rows(0, @below, lower)
+  @unpack_rows(@below + @own, @above, upper)
+}
+
+inline fn Grid.pack_rows(self, first_row: Size, rows: Size, edit parcel: [u16]) {
+  (size, stride) = (ring_size(@stitches), row_stride(@stitches))
+  var at: Size = 0
+  for row in first_row..first_row + rows {
+    for first in 0..@stitches by lanes {
+      store(edit parcel, at, load(@levels, stride * row + first))
+      store(edit parcel, at + lanes, load(@levels, stride * row + size + first))
+      at += 2 * lanes
+    }
+  }
+}
+
+inline fn Grid.unpack_rows(edit self, first_row: Size, rows: Size, parcel: [u16]) {
+  (stitches, size, stride) = (@stitches, ring_size(@stitches), row_stride(@stitches))
+  edit levels = @levels[..]
+  var at: Size = 0
+  for row in first_row..first_row + rows {
+    for first in 0..stitches by lanes {
+      store(edit levels, stride * row + first, load(parcel, at))
+      store(edit levels, stride * row + size + first, load(parcel, at + lanes))
+      at += 2 * lanes
+    }
+
+    close_ring(edit levels, stride * row, stitches)
+    close_ring(edit levels, stride * row + size, stitches)
+  }
+}
+
+// Each step leaves out one more row of each margin, as only the band's own rows matter at the end.
+pub simd fn Grid.advance(edit self, pattern: Pattern, steps: Size) {
+  require @below == 0 or steps <= @below, @above == 0 or steps <= @above
+
+  (stitches, size, stride) = (@stitches, ring_size(@stitches), row_stride(@stitches))
+  (lowest, highest, last_row) = (@below, @below + @own - 1, @below + @own + @above - 1)
+  last_first = (stitches - 1) / lanes * lanes
+  edit levels = @levels[..]
+  for steps_left in reverse 0..steps {
+    (bottom, top) = (max(lowest - steps_left, 0), min(highest + steps_left, last_row))
+
+    // The hat's bottom and top rows are their own neighbors, so nothing flows out of the chart.
+    sweep = Sweep {
+      below: stride * max(bottom - 1, 0),
+      bottom: stride * bottom,
+      top: stride * top,
+      above: stride * min(top + 1, last_row),
+      stride,
+      dye: size,
+    }
+
+    for first in 0..last_first by lanes { step_strip(edit levels, sweep, first, pattern, none) }
+    step_strip(edit levels, sweep, last_first, pattern, stitches)
+  }
+}
+
+// Steps the strip that begins at `first`. Each row is blurred sideways once, before it's
+// overwritten, and that blur stays in registers for the three rows that need it. The last strip is
+// given the number of stitches, and closes the rings as it goes, which is free while the vector
+// units are busy.
+inline fn step_strip(
+  edit levels: [u16],
+  sweep: Sweep,
+  first: Size,
+  pattern: Pattern,
+  stitches: Size?,
+) {
+  require sweep.below <= sweep.bottom <= sweep.top <= sweep.above
+  require sweep.above + sweep.dye + first + lanes + neighbors <= levels.size
+  require (stitches else 0) <= first + lanes
 
   (feed, drain) = (pattern.feed, pattern.drain)
-  (food, dye) = (strip.first, strip.first + strip.dye)
-  var at: Size = 0
-  var food_here = blur_sideways(levels, food), dye_here = blur_sideways(levels, dye)
-
-  // The bottom and top rows are their own neighbors, so nothing flows out of the chart.
-  var food_below = food_here, dye_below = dye_here
+  (food, dye) = (first, first + sweep.dye)
+  var at = sweep.bottom
+  var food_below = blur_sideways(levels, food + sweep.below)
+  var dye_below = blur_sideways(levels, dye + sweep.below)
+  var food_here = blur_sideways(levels, food + at), dye_here = blur_sideways(levels, dye + at)
   loop {
-    invariant at <= strip.top
+    invariant at <= sweep.above
 
-    above = min(at + strip.stride, strip.top)
+    above = min(at + sweep.stride, sweep.above)
     food_above = blur_sideways(levels, food + above)
     dye_above = blur_sideways(levels, dye + above)
 
@@ -131,14 +198,14 @@ inline fn step_strip(edit levels: [u16], strip: Strip, pattern: Pattern, stitche
     spread_food = blur(food_below, food_here, food_above)
     spread_dye = mean(blur(dye_below, dye_here, dye_above), load(levels, dye + at + 1))
     (new_food, new_dye) = react(spread_food, spread_dye, feed, drain)
-    for k in 0..lanes { levels[food + at + k] = new_food[k] }
-    for k in 0..lanes { levels[dye + at + k] = new_dye[k] }
+    store(edit levels, food + at, new_food)
+    store(edit levels, dye + at, new_dye)
     if stitches is some(count) {
       close_ring(edit levels, at, count)
-      close_ring(edit levels, at + strip.dye, count)
+      close_ring(edit levels, at + sweep.dye, count)
     }
 
-    if at == strip.top { break }
+    if at == sweep.top { break }
 
     (food_below, food_here) = (food_here, food_above)
     (dye_below, dye_here) = (dye_here, dye_above)
@@ -201,4 +268,10 @@ inline fn load(levels: [u16], at: Size) -> Vector {
   var vector = [u16(0); lanes]
   for k in 0..lanes { vector[k] = levels[at + k] }
   vector
+}
+
+inline fn store(edit levels: [u16], at: Size, vector: Vector) {
+  require at + lanes <= levels.size
+
+  for k in 0..lanes { levels[at + k] = vector[k] }
 }

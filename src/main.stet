@@ -1,10 +1,12 @@
 // hatchart STITCHES ROWS PATTERN
 import cli
+import cores
 import io
 import ./chart { Chart }
 import ./dish { Count, Hat }
 import ./growth
 import ./pattern { Pattern }
+import ./plan
 
 // Grows a two-color knitting chart that wraps around a hat without a seam.
 data Options {
@@ -23,7 +25,8 @@ fn main() -> u8 {
   options = cli.read<Options>("hatchart") catch e { return cli.report(e) }
   hat = Hat { stitches: options.stitches, rows: options.rows }
   start = dish.seeded(hat, options.seed).shifted(options.shift)
-  grown = growth.grow(start, options.pattern, options.steps)
+  bands = plan.quickest(hat, options.steps, cores.count())
+  grown = growth.grow(start, options.pattern, options.steps, bands)
   knitted = Chart(grown, options.pattern)
   text = "{heading(options)}\n{knitted.text(options.limit)}\n{knitted.strand_list(options.limit)}"
   io.with_stdout(add => add(text)) catch e {

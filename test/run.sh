@@ -1,14 +1,16 @@
 #!/bin/sh
-# Checks the built program's vector code on whole hats. Each checksum is of what the program prints
-# when it's built with `plain_grow`, from src/growth.tests, in place of `grow`.
+# Checks the built program's vector code and threads on whole hats. Each checksum is of what the
+# program prints when it's built with `plain_grow`, from src/growth.tests, in place of `grow`.
 set -eu
 
 expect_checksum() {
   expected=$1
   shift
-  "$PROGRAM" "$@" > chart
-  actual=$(cksum < chart)
-  [ "$actual" = "$expected" ] || { echo "$*: expected $expected, but got $actual"; exit 1; }
+  for cores in 1 3 4; do
+    STET_CORES=$cores "$PROGRAM" "$@" > chart
+    actual=$(cksum < chart)
+    [ "$actual" = "$expected" ] || { echo "$* on $cores cores: $actual, not $expected"; exit 1; }
+  done
 }
 
 expect_checksum '3481598875 10076' 120 60 spots
