@@ -29,6 +29,8 @@ pub type Grid {
   levels: List<u16>,
 }
 
+pub type Side = below | above
+
 // Which levels a step changes. Each is the offset of a row, apart from `dye`, which is where a
 // row's dye begins in it.
 data Sweep { below: Size, bottom: Size, top: Size, above: Size, stride: Size, dye: Size }
@@ -100,22 +102,18 @@ pub fn Grid.save(self, age: Size, edit saved: List<u16>) -> Bool {
 // The levels in a parcel of rows for another band. It leaves out any vector that's only padding.
 pub fn parcel_size(stitches: Count, rows: Size) -> Size { 2 * rows * stitches.round_up(lanes) }
 
-// Packs the rows that the bands below and above need for their margins.
-pub simd fn Grid.pack(self, edit lower: [u16], edit upper: [u16]) {
-  @pack_rows(@below, @below, edit lower)
-  @pack_rows(@below + @own - @above, @above, edit upper)
+pub fn Grid.has_margin(self, side: Side) -> Bool { @margin(side) > 0 }
+
+fn Grid.margin(self, side: Side) -> Size {
+  if side is :below { @below } else { @above }
 }
 
-// Fills the margins with what the bands below and above have packed.
-pub simd fn Grid.unpack(edit self, lower: [u16], upper: [u16]) {
-  @unpack_rows(0, @below, lower)
-  @unpack_rows(@below + @own, @above, upper)
-}
-
-inline fn Grid.pack_rows(self, first_row: Size, rows: Size, edit parcel: [u16]) {
+// Packs the rows that the band on that side needs for its margin.
+pub simd fn Grid.pack(self, side: Side, edit parcel: [u16]) {
   (size, stride) = (ring_size(@stitches), row_stride(@stitches))
+  first_row = if side is :below { @below } else { @below + @own - @above }
   var at: Size = 0
-  for row in first_row..first_row + rows {
+  for row in first_row..first_row + @margin(side) {
     for first in 0..@stitches by lanes {
       store(edit parcel, at, load(@levels, stride * row + first))
       store(edit parcel, at + lanes, load(@levels, stride * row + size + first))
@@ -124,11 +122,14 @@ inline fn Grid.pack_rows(self, first_row: Size, rows: Size, edit parcel: [u16]) 
   }
 }
 
-inline fn Grid.unpack_rows(edit self, first_row: Size, rows: Size, parcel: [u16]) {
+// Fills a margin with what the band on that side has packed.
+pub simd fn Grid.unpack(edit self, side: Side, parcel: [u16]) {
   (stitches, size, stride) = (@stitches, ring_size(@stitches), row_stride(@stitches))
+  first_row = if side is :below { 0 } else { @below + @own }
+  end = first_row + @margin(side)
   edit levels = @levels[..]
   var at: Size = 0
-  for row in first_row..first_row + rows {
+  for row in first_row..end {
     for first in 0..stitches by lanes {
       store(edit levels, stride * row + first, load(parcel, at))
       store(edit levels, stride * row + size + first, load(parcel, at + lanes))

@@ -1,12 +1,10 @@
-import random
 import ./dish { Hat }
 import ./grid { lanes }
+import ./samples { flickering_dish, noisy_dish }
 
 type Stitches = Int where 1 <= it <= 70
 type Rows = Int where 1 <= it <= 5
 type Steps = Int where 0 <= it <= 6
-type Bands = Int where 2 <= it <= 4
-type Margin = Int where 1 <= it <= 3
 type Lap = Int where 1 <= it <= 7
 
 // The plain version, which goes a stitch at a time and shares no arithmetic with `grow`.
@@ -51,16 +49,6 @@ fn plain_cell(before: Dish, row: Int, stitch: Int) -> Cell {
   before.cells[row.clamp(0, hat.rows - 1) * hat.stitches + stitch.floor_mod(hat.stitches)]
 }
 
-// Has any levels at all, including those that no seed leads to.
-fn noisy_dish(hat: Hat, seed: u64) -> Dish {
-  var rng = random.new(seed), cells = List<Cell>()
-  for _ in 0..hat.stitches * hat.rows {
-    cells.push(Cell { food: u16(rng.below(65_536)), dye: u16(rng.below(65_536)) })
-  }
-
-  Dish { hat, cells }
-}
-
 test "grows exactly what the plain version grows" (
   stitches: Stitches,
   rows: Rows,
@@ -70,7 +58,7 @@ test "grows exactly what the plain version grows" (
   seed: u64,
 ) {
   start = noisy_dish(Hat { stitches, rows }, seed)
-  expect grow(start, pattern, steps, lap: lap) == plain_grow(start, pattern, steps)
+  expect grow(start, pattern, steps, lap) == plain_grow(start, pattern, steps)
 }
 
 test "matches the plain version wherever the join falls in a vector" {
@@ -96,9 +84,6 @@ test "matches the plain version at the highest and lowest levels" {
   expect grow(start, pattern, 2) == plain_grow(start, pattern, 2)
 }
 
-// From step 208 on, this one swaps between two sets of levels.
-fn flickering_dish() -> Dish { dish.seeded(Hat { stitches: 9, rows: 4 }, 10) }
-
 test "skipping laps keeps a flickering pattern in step" {
   even = plain_grow(flickering_dish(), :mazes, 240)
   odd = plain_grow(even, :mazes, 1)
@@ -106,8 +91,8 @@ test "skipping laps keeps a flickering pattern in step" {
 
   // An odd lap never ends as it began, so nothing may be skipped.
   for lap in [1, 2, 3, 4, 9, 18] {
-    expect grow(flickering_dish(), :mazes, 300, lap: lap) == even
-    expect grow(flickering_dish(), :mazes, 301, lap: lap) == odd
+    expect grow(flickering_dish(), :mazes, 300, lap) == even
+    expect grow(flickering_dish(), :mazes, 301, lap) == odd
   }
 
   // These only end because laps are skipped.
@@ -120,40 +105,6 @@ test "a pattern hasn't settled while its food still changes" {
   cells[each(0..12)].food = 0
   start = Dish { hat: Hat { stitches: 4, rows: 3 }, cells }
   expect grow(start, :spots, 9, lap: 2) == plain_grow(start, :spots, 9)
-}
-
-test "bands grow exactly what the plain version grows" (
-  stitches: Stitches,
-  spare_rows: Rows,
-  steps: Steps,
-  bands: Bands,
-  margin: Margin,
-  lap: Lap,
-  pattern: Pattern,
-  seed: u64,
-) {
-  plan = Plan { bands, margin }
-  var rows: Count = 1
-  while not plan.fits(rows) { rows += 1 }
-  start = noisy_dish(Hat { stitches, rows: rows + spare_rows - 1 }, seed)
-  expect grow(start, pattern, steps, plan, lap) == plain_grow(start, pattern, steps)
-}
-
-test "bands swap their rows whole, wherever the join falls in a vector" {
-  start = noisy_dish(Hat { stitches: each(1, 2, 30, 31, 32, 33, 64, 223), rows: 4 }, 7)
-  expect grow(start, :mazes, 5, Plan { bands: 2, margin: 2 }) == plain_grow(start, :mazes, 5)
-}
-
-test "a hat hasn't settled while one of its bands still changes" {
-  var cells = List.filled(40, Cell { food: 65_535, dye: 0 })
-  cells[each(0, 20, 39)] = Cell { food: 32_768, dye: 20_000 }
-  start = Dish { hat: Hat { stitches: 1, rows: 40 }, cells }
-  expect grow(start, :mazes, 9, Plan { bands: 3, margin: 2 }, 2) == plain_grow(start, :mazes, 9)
-}
-
-test "bands skip laps once they've all settled" {
-  expect grow(flickering_dish(), :mazes, (1 << 50) + 1, Plan { bands: 2, margin: 2 })
-    == plain_grow(flickering_dish(), :mazes, 241)
 }
 
 test "shifting the start just shifts what grows" (

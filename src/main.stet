@@ -2,9 +2,9 @@
 import cli
 import cores
 import io
+import ./bands { Job }
 import ./chart { Chart }
 import ./dish { Count, Hat }
-import ./growth
 import ./pattern { Pattern }
 import ./plan
 
@@ -25,8 +25,8 @@ fn main() -> u8 {
   options = cli.read<Options>("hatchart") catch e { return cli.report(e) }
   hat = Hat { stitches: options.stitches, rows: options.rows }
   start = dish.seeded(hat, options.seed).shifted(options.shift)
-  bands = plan.quickest(hat, options.steps, cores.count())
-  grown = growth.grow(start, options.pattern, options.steps, bands)
+  job = Job { pattern: options.pattern, plan: plan.quickest(hat, options.steps, cores.count()) }
+  grown = bands.grow(start, options.steps, job)
   knitted = Chart(grown, options.pattern)
   text = "{heading(options)}\n{knitted.text(options.limit)}\n{knitted.strand_list(options.limit)}"
   io.with_stdout(add => add(text)) catch e {

@@ -3,15 +3,23 @@
 import ./dish { Count, Hat }
 import ./grid { lanes }
 
-const nanos_per_vector = 4                // to step 32 stitches once
-const nanos_per_round = 3000              // to hand out the bands, and hear that all are done
-const nanos_to_start = 200_000            // to start the threads
-const margins = [16, 12, 10, 8, 6, 4, 2]  // Each divides a lap, so that no round is cut short.
+const nanos_per_vector = 4    // to step 32 stitches once
+const nanos_per_round = 1500  // to post rows, and hear of the neighbors'
+const nanos_per_poll = 5
+const nanos_to_start = 1_000_000      // to start the threads, or to wake one up
+const margins = [12, 10, 8, 6, 4, 2]  // Each divides a lap, so that no round is cut short.
 
-// The bands take `margin` steps in a round, and then swap that many rows with their neighbors.
-pub data Plan { bands: Count = 1, margin: Size = 0 } where (bands == 1) == (margin == 0)
+pub const most_bands = 256  // Stet starts no more cores than this.
+pub type Bands = Int where 1 <= it <= most_bands
 
-pub fn quickest(hat: Hat, steps: Size, cores: Count) -> Plan {
+pub data Plan {
+  bands: Bands = 1,
+  margin: Size = 0,     // the steps in a round, and the rows that are swapped after it
+  patience: Int = 0,    // how often a band polls for its neighbor's rows before it gives up
+  good_run: Count = 1,  // the steps that make up for the time lost by giving up
+} where (bands == 1) == (margin == 0)
+
+pub fn quickest(hat: Hat, steps: Size, cores: Bands) -> Plan {
   var best = Plan {}
   if steps == 0 { return best }
 
@@ -24,7 +32,10 @@ pub fn quickest(hat: Hat, steps: Size, cores: Count) -> Plan {
     }
   }
 
-  best
+  // Setting a band up can take as long as a hundred steps. One that's later has lost its core.
+  step = best.vector_nanos(hat)
+  longest_wait = nanos_to_start + 100 * step
+  Plan { ..best, patience: longest_wait / nanos_per_poll, good_run: 3 * longest_wait / step }
 }
 
 // A band's margin has to come from its next neighbor alone.
@@ -49,13 +60,14 @@ fn Plan.work(self, rows: Count) -> Int { rows + 2 * (@bands - 1) * @margin_work(
 // Half of a margin is stepped on average, and fetching it from another core costs about three rows.
 fn Plan.margin_work(self) -> Int { @margin / 2 + 3 }
 
+fn Plan.vector_nanos(self, hat: Hat) -> Int {
+  nanos_per_vector * hat.stitches.ceil_div(lanes) * @work(hat.rows) / @bands
+}
+
+// The time for a step, with its share of the time that the bands spend on each other.
 fn Plan.step_nanos(self, hat: Hat, steps: Size) -> Int {
   require steps > 0
 
-  stepping = nanos_per_vector * hat.stitches.ceil_div(lanes) * @work(hat.rows) / @bands
-  if @bands == 1 {
-    stepping
-  } else {
-    stepping + nanos_per_round / @margin + nanos_to_start / steps
-  }
+  if @bands == 1 { return @vector_nanos(hat) }
+  @vector_nanos(hat) + nanos_per_round / @margin + nanos_to_start / steps
 }

@@ -6,7 +6,8 @@ set -eu
 expect_checksum() {
   expected=$1
   shift
-  for cores in 1 3 4; do
+  # Most machines can't run 40 bands at once, so those have to give up and start again.
+  for cores in 1 3 4 40; do
     STET_CORES=$cores "$PROGRAM" "$@" > chart
     actual=$(cksum < chart)
     [ "$actual" = "$expected" ] || { echo "$* on $cores cores: $actual, not $expected"; exit 1; }

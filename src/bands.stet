@@ -1,0 +1,205 @@
+// Grows a dish on several cores, each of which keeps one band of rows.
+//
+// A step is over sooner than two cores can talk, so the bands overlap, and only swap rows after
+// each round of several steps. A round takes microseconds, which is too short to sleep, so a band
+// polls for its neighbors' rows. If they don't come, the bands give up. After a good run they just
+// start again. Otherwise the machine is busy, and one core carries on, for longer each time. None
+// of this timing changes the chart.
+import cores
+import net { ProcessCounters }
+import serving
+import ./dish { Cell, Count, Dish, Hat }
+import ./grid { Grid, Side }
+import ./growth { steps_in_lap }
+import ./pattern { Pattern }
+import ./plan { Plan }
+
+const polls_per_look = 256
+
+// Each band counts the rounds that it has posted. That's only a hint of when to look in a box,
+// since polling the box would get in its writer's way.
+const counters = serving.Counters.new(plan.most_bands)
+
+// Two boxes lie between each pair of bands, and each call's first number picks one.
+port Mail {
+  post(box: Int, band: Band, side: Side)
+  collect(box: Int, edit band: Band, side: Side) -> Bool
+}
+
+locked type Mailbox { parcel: List<u16>, round: Size? = none }
+
+Mailbox is Mail {
+  fn post(edit self, _box: Int, band: Band, side: Side) {
+    band.grid.pack(side, edit @parcel)
+    @round = band.round
+  }
+
+  fn collect(self, _box: Int, edit band: Band, side: Side) -> Bool {
+    if @round != band.round { return false }
+    band.grid.unpack(side, @parcel)
+    true
+  }
+}
+
+// What the bands have to agree on. An age is a number of steps.
+type Tally {
+  lap: Count,
+  goal: Size,             // the age to stop at
+  lap_ends: List<Size>,   // each band's age at the end of its latest lap
+  last_change: Size = 0,  // the end of the latest lap that changed any band
+  stopped: List<Band> = [],
+}
+
+locked port Progress = Tally { end_lap, hand_in, take_bands }
+
+type Band {
+  index: Size,
+  grid: Grid,
+  goal: Size,  // as of this band's latest lap
+  age: Size = 0,
+  round: Size = 0,
+  lap_ago: List<u16> = [],
+}
+
+pub data Job { pattern: Pattern, plan: Plan, lap: Count = steps_in_lap }
+
+// Returns what `growth.grow` does.
+pub fn grow(take start: Dish, steps: Size, job: Job) -> Dish {
+  require job.plan.fits(start.hat.rows)
+
+  if job.plan.bands == 1 { return growth.grow(start, job.pattern, steps, job.lap) }
+
+  first_steps_alone = 8 * job.plan.good_run
+  var grown = start, left = steps, steps_alone = first_steps_alone
+  while left > 0 {
+    before = left
+    left = grow_together(edit grown, left, job)
+    if before - left >= job.plan.good_run {
+      steps_alone = first_steps_alone
+    } else if left > 0 {
+      alone = min(left, steps_alone)
+      grown = growth.grow(grown, job.pattern, alone, job.lap)
+      left -= alone
+      steps_alone = 2 * alone
+    }
+  }
+
+  grown
+}
+
+// Returns the number of steps that are left, if the bands gave up.
+fn grow_together(edit grown: Dish, steps: Size, job: Job) -> Size {
+  var boxes = mailboxes(grown.hat, job.plan)
+  with Mail = edit boxes, Progress = Tally(steps, job) {
+    cores.each(job.plan.bands, index => {
+      var band = Band(grown, steps, job, index)
+      while band.try_round(job, job.plan.patience) {}
+      Progress.hand_in(band)
+    })
+
+    gather(Progress.take_bands(), edit grown, job)
+  }
+}
+
+// Brings any bands that are behind up to the leader's age, and puts their cells in the dish.
+// Returns the number of steps that are left.
+fn gather(take stopped: List<Band>, edit grown: Dish, job: Job) -> Size {
+  var bands = stopped
+  bands.sort_by(band => band.index)
+  age = bands.map(band => band.age).max() else panic("no bands")
+  while bands.any(band => band.age < age) {
+    for edit band in bands {
+      if band.age < age { _ = band.try_round(job, 0) }
+    }
+  }
+
+  var cells = List<Cell>()
+  cells.reserve(grown.cells.size)
+  for band in bands {
+    band.grid.append_cells(age, edit cells)
+    ProcessCounters.give(counters.id(band.index), band.round + 1)
+  }
+
+  grown = Dish { hat: grown.hat, cells }
+  bands[0].goal - age
+}
+
+fn mailboxes(hat: Hat, plan: Plan) -> List<Mailbox> {
+  size = grid.parcel_size(hat.stitches, plan.margin)
+  List.filled_by(2 * (plan.bands - 1), _ => Mailbox { parcel: List.filled(size, 0) })
+}
+
+fn Tally.new(steps: Size, job: Job) -> Tally {
+  Tally { lap: job.lap, goal: steps, lap_ends: List.filled(job.plan.bands, 0) }
+}
+
+// Returns the goal, which comes nearer by whole laps once there's been a lap that changed no band.
+fn Tally.end_lap(edit self, band: Size, age: Size, has_changed: Bool) -> Size {
+  @lap_ends[band] = age
+  if has_changed { @last_change = max(@last_change, age) }
+  if @lap_ends.all(lap_end => lap_end > @last_change) {
+    // The leader won't hear of this until the end of its next lap.
+    leader = @lap_ends.max() else age
+    @goal = min(@goal, leader + @lap + @goal % @lap)
+  }
+
+  @goal
+}
+
+fn Tally.hand_in(edit self, take band: Band) { @stopped.push(band) }
+
+fn Tally.take_bands(edit self) -> List<Band> { replace(edit @stopped, []) }
+
+// Also posts the band's rows for the first round.
+fn Band.new(start: Dish, steps: Size, job: Job, index: Size) -> Band {
+  (plan, rows) = (job.plan, start.hat.rows)
+  (from, to) = (plan.first_row(index, rows), plan.first_row(index + 1, rows))
+  band = Band { index, grid: Grid(start, from, to, plan.margin), goal: steps }
+  band.post()
+  band
+}
+
+// Returns false if the band is at its goal, or a neighbor's rows don't come in `patience` polls.
+fn Band.try_round(edit self, job: Job, patience: Int) -> Bool {
+  if @age == @goal or not @collect(:below, patience) or not @collect(:above, patience) {
+    return false
+  }
+
+  steps = min(job.plan.margin, min(@goal - @age, job.lap - @age % job.lap))
+  @grid.advance(job.pattern, steps)
+  @age += steps
+  @round += 1
+  @post()
+  if @age % job.lap == 0 {
+    @goal = Progress.end_lap(@index, @age, not @grid.save(@age, edit @lap_ago))
+  }
+
+  true
+}
+
+fn Band.post(self) {
+  for side in Side.all {
+    if @grid.has_margin(side) { Mail.post(@box(side, @round), self, side) }
+  }
+
+  _ = ProcessCounters.take(counters.id(@index), 1, Int.max_value())
+}
+
+fn Band.collect(edit self, side: Side, patience: Int) -> Bool {
+  if not @grid.has_margin(side) { return true }
+
+  box = @box(side, @round + 1)
+  neighbor = counters.id(if side is :below { @index - 1 } else { @index + 1 })
+  for poll in 1..=patience {
+    is_worth_a_look = ProcessCounters.count(neighbor) > @round or poll % polls_per_look == 0
+    if is_worth_a_look and Mail.collect(box, edit self, side) { return true }
+  }
+
+  Mail.collect(box, edit self, side)
+}
+
+// The box that the band posts in for that round. Neighbors trade boxes each round, so a band only
+// ever overwrites what it has just collected, and finds that box in its own cache.
+fn Band.box(self, side: Side, round: Size) -> Int {
+  if side is :below { 2 * @index - 2 + round % 2 } else { 2 * @index + 1 - round % 2 }
+}
