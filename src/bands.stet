@@ -8,7 +8,7 @@
 import cores
 import net { ProcessCounters }
 import serving
-import ./dish { Cell, Count, Dish, Hat }
+import ./dish { Count, Dish, Hat }
 import ./grid { Grid, Side }
 import ./growth { steps_in_lap }
 import ./pattern { Pattern }
@@ -113,14 +113,12 @@ fn gather(take stopped: List<Band>, edit grown: Dish, job: Job) -> Size {
     }
   }
 
-  var cells = List<Cell>()
-  cells.reserve(grown.cells.size)
   for band in bands {
-    band.grid.append_cells(age, edit cells)
+    first = job.plan.first_row(band.index, grown.hat.rows) * grown.hat.stitches
+    band.grid.write_cells(age, edit grown.cells[first..])
     ProcessCounters.give(counters.id(band.index), band.round + 1)
   }
 
-  grown = Dish { hat: grown.hat, cells }
   bands[0].goal - age
 }
 

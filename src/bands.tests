@@ -1,5 +1,6 @@
 // Bands have to grow just what one core does, which growth.tests compares with the plain version.
 import sim
+import ./dish { Cell }
 import ./samples { flickering_dish, noisy_dish }
 
 type Stitches = Int where 1 <= it <= 70

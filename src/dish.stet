@@ -40,13 +40,18 @@ pub fn Dish.row(self, row: Size) -> [Cell] {
 }
 
 // Moves every cell around the hat, toward the higher stitch numbers if `distance` is positive.
-pub fn Dish.shifted(self, distance: Int) -> Dish {
-  cut = @hat.stitches - distance.floor_mod(@hat.stitches)
-  var cells = List<Cell>()
-  for row in 0..@hat.rows {
-    cells.extend(@row(row)[cut..])
-    cells.extend(@row(row)[..cut])
+pub fn Dish.shifted(take self, distance: Int) -> Dish {
+  (stitches, cut) = (@hat.stitches, distance.floor_mod(@hat.stitches))
+  var moved = self
+  if cut == 0 { return moved }
+
+  // Three reversals turn a row without a copy of it.
+  for row in 0..moved.hat.rows {
+    edit cells = moved.cells.chunk(row, stitches)
+    cells.reverse()
+    cells[..cut].reverse()
+    cells[cut..].reverse()
   }
 
-  Dish { hat: @hat, cells }
+  moved
 }

@@ -65,15 +65,18 @@ fn row_stride(stitches: Count) -> Size {
   if size < 256 { 2 * size } else { 2 * size + lanes }
 }
 
-// Adds the band's own cells to `cells`. `age` is the number of steps that it has taken.
-pub fn Grid.append_cells(self, age: Size, edit cells: List<Cell>) {
+// Writes the band's own rows at the start of `cells`. `age` is the number of steps that it has
+// taken.
+pub fn Grid.write_cells(self, age: Size, edit cells: [Cell]) {
   (size, stride) = (ring_size(@stitches), row_stride(@stitches))
   first = (-age).floor_mod(@stitches)
+  var written: Size = 0
   for row in @below..@below + @own {
     food = stride * row
     for (from, to) in [(first, @stitches), (0, first)] {
       for at in food + from..food + to {
-        cells.push(Cell { food: @levels[at], dye: @levels[at + size] })
+        cells[written] = Cell { food: @levels[at], dye: @levels[at + size] }
+        written += 1
       }
     }
   }

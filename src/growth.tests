@@ -1,4 +1,4 @@
-import ./dish { Hat }
+import ./dish { Cell, Hat }
 import ./grid { lanes }
 import ./samples { flickering_dish, noisy_dish }
 

@@ -26,10 +26,13 @@ fn main() -> u8 {
   hat = Hat { stitches: options.stitches, rows: options.rows }
   start = dish.seeded(hat, options.seed).shifted(options.shift)
   job = Job { pattern: options.pattern, plan: plan.quickest(hat, options.steps, cores.count()) }
-  grown = bands.grow(start, options.steps, job)
-  knitted = Chart(grown, options.pattern)
-  text = "{heading(options)}\n{knitted.text(options.limit)}\n{knitted.strand_list(options.limit)}"
-  io.with_stdout(add => add(text)) catch e {
+  knitted = Chart(bands.grow(start, options.steps, job), options.pattern)
+  io.with_stdout(add => {
+    add("{heading(options)}\n")
+    add(knitted.text(options.limit))
+    add("\n")
+    add(knitted.strand_list(options.limit))
+  }) catch e {
     return io.report(1, "hatchart: the chart is incomplete: {e}")
   }
 
