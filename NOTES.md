@@ -13,7 +13,8 @@
 1. Every strand that's longer than my limit is flagged, even if it crosses the join.
 2. Nothing else is flagged, and each strand is listed once, with its true place and length.
 3. My hat has no seam: shifting the starting pattern just shifts the finished chart.
-4. The same seed gives the same chart, exactly the one that a plain stitch-by-stitch version gives.
+4. The same seed gives the same chart, exactly the one that a plain stitch-by-stitch version gives,
+   on any number of cores and however busy they are.
 5. The chart has just the stitches and rows that I asked for, and a flag never hides a stitch's color.
 6. On a hat of ordinary size, spots look like spots and mazes like mazes, and neither comes out blank.
 

@@ -46,8 +46,14 @@ carried, the stitches that it passes behind, and how many those are.
 ## How it grows
 It runs Gray-Scott reaction and diffusion with one cell for each stitch. The sides are joined, and
 nothing flows past the top or bottom row. Levels are 16-bit whole numbers, and SIMD steps 32
-neighboring stitches at a time. On one core of a recent Xeon, a 120 by 60 hat takes about 40 ms,
-where the plain version takes 4 s, and 1000 by 1000 takes 9 s.
+neighboring stitches at a time. A hat that's large enough is cut into bands of rows, one for each
+core. Once a pattern repeats exactly, as spots usually do in the end, the repeats are skipped.
+Neither changes the chart.
+
+On four cores of a recent Xeon, a 120 by 60 hat takes about 20 ms and 2 MB, where the plain version
+takes 4 s, and 1000 by 1000 takes just over a second. The extra cores stay busy for the whole run,
+and on a typical hat they only save about a third of the time. So if you grow several charts at
+once, set `STET_CORES=1`.
 
 ## What's proved, and what's only tested
 **Proved,** for any row of colors and any limit (src/strands.stet):
@@ -58,7 +64,9 @@ where the plain version takes 4 s, and 1000 by 1000 takes 9 s.
 **Only tested:**
 - The flags and strands are printed in the right places, on a chart of the size asked for.
 - The SIMD code grows exactly what the plain stitch-by-stitch version in src/growth.tests does.
+- Skipping repeats and growing in bands don't change the chart, whatever the cores' timing.
 - Shifting the starting pattern just shifts the finished chart.
 - Spots and mazes look like themselves, on hats from 64 by 20 to 120 by 60.
 
-**Checked at run time:** some indexes and sizes in the grid, where a mistake would stop the program.
+**Checked at run time:** some indexes and sizes in the grid and its bands, where a mistake would stop
+the program.
