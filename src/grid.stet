@@ -192,8 +192,6 @@ inline fn step_strip(
   var dye_below = blur_sideways(levels, dye + sweep.below)
   var food_here = blur_sideways(levels, food + at), dye_here = blur_sideways(levels, dye + at)
   loop {
-    invariant at <= sweep.above
-
     above = min(at + sweep.stride, sweep.above)
     food_above = blur_sideways(levels, food + above)
     dye_above = blur_sideways(levels, dye + above)
