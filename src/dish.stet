@@ -33,6 +33,28 @@ pub fn seeded(hat: Hat, seed: u64) -> Dish {
   Dish { hat, cells }
 }
 
+pub spec fn Dish.cell(self, row: Int, stitch: Int) -> Cell {
+  require 0 <= row < @hat.rows, 0 <= stitch < @hat.stitches
+
+  @cells[row * @hat.stitches + stitch]
+}
+
+// The index of a stitch that may be any number of turns around the hat.
+pub spec fn wrapped(stitch: Int, stitches: Int) -> Int {
+  opaque
+
+  require stitches > 0
+  claim 0 <= result < stitches
+  claim if 0 <= stitch < stitches { result == stitch }
+
+  (stitch % stitches + stitches) % stitches
+}
+
+pub proof fn moves_together(a: Int, b: Int, distance: Int, stitches: Int) {
+  require stitches > 0, wrapped(a, stitches) == wrapped(b, stitches)
+  claim wrapped(a + distance, stitches) == wrapped(b + distance, stitches)
+}
+
 pub fn Dish.row(self, row: Size) -> [Cell] {
   require row < @hat.rows
 

@@ -1,53 +1,12 @@
 import ./dish { Cell, Hat }
 import ./grid { lanes }
+import ./plain
 import ./samples { flickering_dish, noisy_dish }
 
 type Stitches = Int where 1 <= it <= 70
 type Rows = Int where 1 <= it <= 5
 type Steps = Int where 0 <= it <= 6
 type Lap = Int where 1 <= it <= 7
-
-// The plain version, which goes a stitch at a time and shares no arithmetic with `grow`.
-fn plain_grow(start: Dish, pattern: Pattern, steps: Size) -> Dish {
-  var current = start
-  for _ in 0..steps {
-    cells = List.filled_by(current.cells.size, at => {
-      plain_next_cell(current, at / start.hat.stitches, at % start.hat.stitches, pattern)
-    })
-
-    current = Dish { hat: start.hat, cells }
-  }
-
-  current
-}
-
-fn plain_next_cell(before: Dish, row: Int, stitch: Int, pattern: Pattern) -> Cell {
-  food = plain_blur(before, row, stitch, cell => cell.food)
-  own_dye = plain_cell(before, row, stitch).dye
-  dye = (plain_blur(before, row, stitch, cell => cell.dye) + own_dye + 1) / 2
-
-  eaten = food * min(2 * (dye * dye / 65_536), 65_535) / 65_536
-  Cell {
-    food: u16(food - eaten + pattern.feed * (65_535 - food) / 65_536),
-    dye: u16(min(dye + eaten - pattern.drain * dye / 65_536, 65_535)),
-  }
-}
-
-fn plain_blur(before: Dish, row: Int, stitch: Int, chemical: fn(Cell) -> Int) -> Int {
-  plain_one_two_one(up => plain_one_two_one(along => {
-    chemical(plain_cell(before, row + up, stitch + along))
-  }))
-}
-
-fn plain_one_two_one(level: fn(Int) -> Int) -> Int {
-  ((level(-1) + level(1) + 1) / 2 + level(0) + 1) / 2
-}
-
-// The sides are joined, and the top and bottom rows are their own neighbors.
-fn plain_cell(before: Dish, row: Int, stitch: Int) -> Cell {
-  hat = before.hat
-  before.cells[row.clamp(0, hat.rows - 1) * hat.stitches + stitch.floor_mod(hat.stitches)]
-}
 
 test "grows exactly what the plain version grows" (
   stitches: Stitches,
@@ -58,36 +17,36 @@ test "grows exactly what the plain version grows" (
   seed: u64,
 ) {
   start = noisy_dish(Hat { stitches, rows }, seed)
-  expect grow(start, pattern, steps, lap) == plain_grow(start, pattern, steps)
+  expect grow(start, pattern, steps, lap) == plain.grow(start, pattern, steps)
 }
 
 test "matches the plain version wherever the join falls in a vector" {
   start = noisy_dish(Hat { stitches: each(1..=2 * lanes + 2), rows: 3 }, 7)
-  expect grow(start, :mazes, 4) == plain_grow(start, :mazes, 4)
+  expect grow(start, :mazes, 4) == plain.grow(start, :mazes, 4)
 }
 
 test "matches the plain version on rows that are long enough to have a spare vector" {
   start = noisy_dish(Hat { stitches: each(222, 223, 256), rows: 3 }, 7)
-  expect grow(start, :spots, 3) == plain_grow(start, :spots, 3)
+  expect grow(start, :spots, 3) == plain.grow(start, :spots, 3)
 }
 
 test "matches the plain version after drifting all the way around the hat" {
   start = dish.seeded(Hat { stitches: 35, rows: 6 }, 1)
   pattern = each(Pattern.all)
-  expect grow(start, pattern, 80) == plain_grow(start, pattern, 80)
+  expect grow(start, pattern, 80) == plain.grow(start, pattern, 80)
 }
 
 test "matches the plain version at the highest and lowest levels" {
   cell = Cell { food: each(0, 1, 65_535), dye: each(0, 1, 46_341, 65_535) }
   start = Dish { hat: Hat { stitches: 2, rows: 2 }, cells: List.filled(4, cell) }
   pattern = each(Pattern.all)
-  expect grow(start, pattern, 2) == plain_grow(start, pattern, 2)
+  expect grow(start, pattern, 2) == plain.grow(start, pattern, 2)
 }
 
 test "skipping laps keeps a flickering pattern in step" {
-  even = plain_grow(flickering_dish(), :mazes, 240)
-  odd = plain_grow(even, :mazes, 1)
-  expect odd != even and plain_grow(odd, :mazes, 1) == even
+  even = plain.grow(flickering_dish(), :mazes, 240)
+  odd = plain.grow(even, :mazes, 1)
+  expect odd != even and plain.grow(odd, :mazes, 1) == even
 
   // An odd lap never ends as it began, so nothing may be skipped.
   for lap in [1, 2, 3, 4, 9, 18] {
@@ -104,7 +63,7 @@ test "a pattern hasn't settled while its food still changes" {
   var cells = List.filled(12, Cell { food: 65_535, dye: 0 })
   cells[each(0..12)].food = 0
   start = Dish { hat: Hat { stitches: 4, rows: 3 }, cells }
-  expect grow(start, :spots, 9, lap: 2) == plain_grow(start, :spots, 9)
+  expect grow(start, :spots, 9, lap: 2) == plain.grow(start, :spots, 9)
 }
 
 test "shifting the start just shifts what grows" (

@@ -1,6 +1,6 @@
 #!/bin/sh
 # Checks the built program's vector code and threads on whole hats. Each checksum is of what the
-# program prints when it's built with `plain_grow`, from src/growth.tests, in place of `grow`.
+# program prints when it's built with `plain.grow` in place of `bands.grow`.
 set -eu
 
 expect_checksum() {

@@ -1,0 +1,209 @@
+// What a pattern grows into, for the proofs. The plain version and the fast one are both proved to
+// give these levels, so neither proof has to mention the other.
+import ./dish { Cell, Dish, moves_together, wrapped }
+import ./pattern { Pattern }
+
+// Everything that decides what grows.
+pub spec data Run { start: Dish, pattern: Pattern }
+
+pub spec data Levels { food: Int, dye: Int }
+
+pub spec fn levels_of(cell: Cell) -> Levels { Levels { food: cell.food, dye: cell.dye } }
+
+// A cell's levels after `age` steps. Stitches go on around the hat, and a row that's off the chart
+// stands for the nearest one that's on it.
+pub spec fn Run.levels(self, age: Int, row: Int, stitch: Int) -> Levels {
+  opaque
+
+  decreases (age, 0)
+
+  (y, x) = (@nearest_row(row), @around(stitch))
+  if age <= 0 { return levels_of(@start.cell(y, x)) }
+
+  before = age - 1
+  blurred = blend(@sideways(before, y - 1, x), @sideways(before, y, x), @sideways(before, y + 1, x))
+  reacted(@pattern, blurred, @levels(before, y, x).dye)
+}
+
+// A cell's levels, blended with those on either side of it.
+pub spec fn Run.sideways(self, age: Int, row: Int, stitch: Int) -> Levels {
+  opaque
+
+  decreases (age, 1)
+
+  blend(@levels(age, row, stitch - 1), @levels(age, row, stitch), @levels(age, row, stitch + 1))
+}
+
+pub spec fn Run.nearest_row(self, row: Int) -> Int { max(0, min(row, @start.hat.rows - 1)) }
+
+pub spec fn Run.around(self, stitch: Int) -> Int { wrapped(stitch, @start.hat.stitches) }
+
+pub spec fn blend(before: Levels, middle: Levels, after: Levels) -> Levels {
+  Levels {
+    food: halfway(halfway(before.food, after.food), middle.food),
+    dye: halfway(halfway(before.dye, after.dye), middle.dye),
+  }
+}
+
+pub spec fn halfway(a: Int, b: Int) -> Int { (a + b + 1) / 2 }
+
+pub spec fn reacted(pattern: Pattern, blurred: Levels, own_dye: Int) -> Levels {
+  (food, dye) = (blurred.food, halfway(blurred.dye, own_dye))
+  eaten = food * min(2 * (dye * dye / 65_536), 65_535) / 65_536
+  Levels {
+    food: food - eaten + pattern.feed * (65_535 - food) / 65_536,
+    dye: min(dye + eaten - pattern.drain * dye / 65_536, 65_535),
+  }
+}
+
+// The dish is the whole hat after `age` steps.
+pub spec fn Run.leads_to(self, age: Int, grown: Dish) -> Bool {
+  grown.hat == @start.hat and every row in 0..grown.hat.rows {
+    every stitch in 0..grown.hat.stitches {
+      levels_of(grown.cell(row, stitch)) == @levels(age, row, stitch)
+    }
+  }
+}
+
+// Two names for one cell have the same levels.
+pub proof fn same_cell(run: Run, age: Int, row: Int, stitch: Int, y: Int, x: Int) {
+  require run.nearest_row(row) == run.nearest_row(y), run.around(stitch) == run.around(x)
+  claim run.levels(age, row, stitch) == run.levels(age, y, x)
+
+  unfold run.levels(age, row, stitch)
+  unfold run.levels(age, y, x)
+}
+
+pub proof fn same_sideways(run: Run, age: Int, row: Int, stitch: Int, y: Int, x: Int) {
+  require run.nearest_row(row) == run.nearest_row(y), run.around(stitch) == run.around(x)
+  claim run.sideways(age, row, stitch) == run.sideways(age, y, x)
+
+  unfold run.sideways(age, row, stitch)
+  unfold run.sideways(age, y, x)
+  moves_together(stitch, x, -1, run.start.hat.stitches)
+  moves_together(stitch, x, 1, run.start.hat.stitches)
+  same_cell(run, age, row, stitch - 1, y, x - 1)
+  same_cell(run, age, row, stitch, y, x)
+  same_cell(run, age, row, stitch + 1, y, x + 1)
+}
+
+// A step can be worked out from any name for a stitch, however far around the hat that has gone.
+pub proof fn one_step(run: Run, age: Int, row: Int, stitch: Int) {
+  require age >= 0, 0 <= row < run.start.hat.rows
+  claim run.levels(age + 1, row, stitch) == reacted(
+    run.pattern,
+    blend(
+      run.sideways(age, row - 1, stitch),
+      run.sideways(age, row, stitch),
+      run.sideways(age, row + 1, stitch),
+    ),
+    run.levels(age, row, stitch).dye,
+  )
+
+  x = run.around(stitch)
+  unfold run.levels(age + 1, row, stitch)
+  same_sideways(run, age, row - 1, stitch, row - 1, x)
+  same_sideways(run, age, row, stitch, row, x)
+  same_sideways(run, age, row + 1, stitch, row + 1, x)
+  same_cell(run, age, row, stitch, row, x)
+}
+
+// The later steps of `run` go as those of `other` do, a distance around the hat.
+pub spec fn is_in_step(run: Run, age: Int, other: Run, other_age: Int, distance: Int) -> Bool {
+  run.start.hat == other.start.hat
+    and run.pattern == other.pattern
+    and age >= 0
+    and other_age >= 0
+    and every row in 0..run.start.hat.rows {
+      every stitch in 0..run.start.hat.stitches {
+        run.levels(age, row, stitch) == other.levels(other_age, row, stitch + distance)
+      }
+    }
+}
+
+// A step depends only on the levels before it, and treats all stitches alike. That's why a shift
+// carries through, a repeat goes on repeating, and a run can be stopped and started again.
+pub proof fn stays_in_step(
+  run: Run,
+  age: Int,
+  other: Run,
+  other_age: Int,
+  distance: Int,
+  steps: Int,
+) {
+  require is_in_step(run, age, other, other_age, distance), steps >= 0
+  decreases steps
+  claim is_in_step(run, age + steps, other, other_age + steps, distance)
+
+  if steps > 0 {
+    stays_in_step(run, age, other, other_age, distance, steps - 1)
+    (a, b) = (age + steps - 1, other_age + steps - 1)
+    prove every row in 0..run.start.hat.rows {
+      every stitch in 0..run.start.hat.stitches {
+        run.levels(a + 1, row, stitch) == other.levels(b + 1, row, stitch + distance)
+      }
+    } by {
+      one_step(run, a, row, stitch)
+      one_step(other, b, row, stitch + distance)
+      sideways_in_step(run, a, other, b, distance, row - 1, stitch)
+      sideways_in_step(run, a, other, b, distance, row, stitch)
+      sideways_in_step(run, a, other, b, distance, row + 1, stitch)
+    }
+  }
+}
+
+proof fn sideways_in_step(run: Run, a: Int, other: Run, b: Int, distance: Int, y: Int, x: Int) {
+  require is_in_step(run, a, other, b, distance)
+  claim run.sideways(a, y, x) == other.sideways(b, y, x + distance)
+
+  unfold run.sideways(a, y, x)
+  unfold other.sideways(b, y, x + distance)
+  cell_in_step(run, a, other, b, distance, y, x - 1)
+  cell_in_step(run, a, other, b, distance, y, x)
+  cell_in_step(run, a, other, b, distance, y, x + 1)
+}
+
+proof fn cell_in_step(run: Run, a: Int, other: Run, b: Int, distance: Int, y: Int, x: Int) {
+  require is_in_step(run, a, other, b, distance)
+  claim run.levels(a, y, x) == other.levels(b, y, x + distance)
+
+  (row, stitch) = (run.nearest_row(y), run.around(x))
+  same_cell(run, a, y, x, row, stitch)
+  moves_together(x, stitch, distance, run.start.hat.stitches)
+  same_cell(other, b, y, x + distance, row, stitch + distance)
+}
+
+// A run can be stopped at any age, and started again from the dish that it has reached.
+pub proof fn resumes(run: Run, age: Int, middle: Dish, steps: Int, end: Dish) {
+  require age >= 0, steps >= 0, run.leads_to(age, middle)
+  require Run { start: middle, pattern: run.pattern }.leads_to(steps, end)
+  claim run.leads_to(age + steps, end)
+
+  rest = Run { start: middle, pattern: run.pattern }
+  starts_there(rest)
+  stays_in_step(run, age, rest, 0, 0, steps)
+}
+
+pub proof fn starts_there(run: Run) {
+  claim run.leads_to(0, run.start)
+
+  prove every row in 0..run.start.hat.rows {
+    every stitch in 0..run.start.hat.stitches {
+      levels_of(run.start.cell(row, stitch)) == run.levels(0, row, stitch)
+    }
+  } by {
+    unfold run.levels(0, row, stitch)
+  }
+}
+
+// Only one dish has the model's levels.
+pub proof fn only_one_dish(run: Run, age: Int, a: Dish, b: Dish) {
+  require run.leads_to(age, a), run.leads_to(age, b)
+  claim a == b
+
+  stitches = a.hat.stitches
+  prove every at in 0..a.cells.size { a.cells[at] == b.cells[at] } by {
+    prove 0 <= at / stitches < a.hat.rows
+    prove a.cell(at / stitches, at % stitches) == b.cell(at / stitches, at % stitches)
+  }
+}

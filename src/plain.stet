@@ -1,0 +1,80 @@
+// The plain version, which goes a stitch at a time and says what a seed has to grow into. The tool
+// never runs it, and shares no arithmetic with it.
+import ./dish { Cell, Dish }
+import ./model { Run, levels_of }
+import ./pattern { Pattern }
+
+pub fn grow(start: Dish, pattern: Pattern, steps: Size) -> Dish {
+  claim Run { start, pattern }.leads_to(steps, result)
+
+  spec run = Run { start, pattern }
+  proof model.starts_there(run)
+  var current = start
+  for age in 0..steps {
+    invariant run.leads_to(age, current)
+
+    next = step(current, pattern)
+    proof model.resumes(run, age, current, 1, next)
+    current = next
+  }
+
+  current
+}
+
+fn step(before: Dish, pattern: Pattern) -> Dish {
+  claim Run { start: before, pattern }.leads_to(1, result)
+
+  stitches = before.hat.stitches
+  cells = List.filled_by(before.cells.size, at => {
+    next_cell(before, at / stitches, at % stitches, pattern)
+  })
+
+  Dish { hat: before.hat, cells }
+}
+
+fn next_cell(before: Dish, row: Int, stitch: Int, pattern: Pattern) -> Cell {
+  require 0 <= row < before.hat.rows
+  claim levels_of(result) == Run { start: before, pattern }.levels(1, row, stitch)
+
+  spec run = Run { start: before, pattern }
+  proof {
+    model.one_step(run, 0, row, stitch)
+    unfold run.sideways(0, row - 1, stitch)
+    unfold run.sideways(0, row, stitch)
+    unfold run.sideways(0, row + 1, stitch)
+  }
+
+  spec blurred = model.blend(
+    run.sideways(0, row - 1, stitch),
+    run.sideways(0, row, stitch),
+    run.sideways(0, row + 1, stitch),
+  )
+  food = blur(before, row, stitch, cell => cell.food)
+  own_dye = cell_at(before, row, stitch).dye
+  dye = (blur(before, row, stitch, cell => cell.dye) + own_dye + 1) / 2
+  prove food == blurred.food
+  prove own_dye == run.levels(0, row, stitch).dye
+  prove dye == model.halfway(blurred.dye, own_dye)
+
+  eaten = food * min(2 * (dye * dye / 65_536), 65_535) / 65_536
+  Cell {
+    food: u16(food - eaten + pattern.feed * (65_535 - food) / 65_536),
+    dye: u16(min(dye + eaten - pattern.drain * dye / 65_536, 65_535)),
+  }
+}
+
+fn blur(before: Dish, row: Int, stitch: Int, chemical: fn(Cell) -> Int) -> Int {
+  one_two_one(up => one_two_one(along => chemical(cell_at(before, row + up, stitch + along))))
+}
+
+fn one_two_one(level: fn(Int) -> Int) -> Int { ((level(-1) + level(1) + 1) / 2 + level(0) + 1) / 2 }
+
+// The sides are joined, and the top and bottom rows are their own neighbors.
+fn cell_at(before: Dish, row: Int, stitch: Int) -> Cell {
+  claim every pattern: Pattern {
+    levels_of(result) == Run { start: before, pattern }.levels(0, row, stitch)
+  }
+
+  hat = before.hat
+  before.cells[row.clamp(0, hat.rows - 1) * hat.stitches + stitch.floor_mod(hat.stitches)]
+}
