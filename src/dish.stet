@@ -63,17 +63,51 @@ pub fn Dish.row(self, row: Size) -> [Cell] {
 
 // Moves every cell around the hat, toward the higher stitch numbers if `distance` is positive.
 pub fn Dish.shifted(take self, distance: Int) -> Dish {
+  claim result.is_shift_of(old self, distance)
+
   (stitches, cut) = (@hat.stitches, distance.floor_mod(@hat.stitches))
+  spec start = self
+  prove every stitch in 0..stitches {
+    wrapped(stitch + distance, stitches)
+      == if stitch + cut < stitches { stitch + cut } else { stitch + cut - stitches }
+  } by {
+    unfold wrapped(stitch + distance, stitches)
+  }
+
   var moved = self
   if cut == 0 { return moved }
 
-  // Three reversals turn a row without a copy of it.
   for row in 0..moved.hat.rows {
-    edit cells = moved.cells.chunk(row, stitches)
-    cells.reverse()
-    cells[..cut].reverse()
-    cells[cut..].reverse()
+    invariant moved.hat == start.hat
+    invariant every at in row * stitches..start.cells.size { moved.cells[at] == start.cells[at] }
+    invariant every done in 0..row {
+      every stitch in 0..stitches {
+        moved.cell(done, wrapped(stitch + distance, stitches)) == start.cell(done, stitch)
+      }
+    }
+
+    turn(edit moved.cells.chunk(row, stitches), cut)
   }
 
   moved
+}
+
+// Three reversals turn a row without a copy of it.
+fn turn(edit cells: [Cell], cut: Size) {
+  require cut <= cells.size
+  claim every at in 0..cells.size {
+    cells[if at + cut < cells.size { at + cut } else { at + cut - cells.size }] == (old cells)[at]
+  }
+
+  cells.reverse()
+  cells[..cut].reverse()
+  cells[cut..].reverse()
+}
+
+pub spec fn Dish.is_shift_of(self, other: Dish, distance: Int) -> Bool {
+  @hat == other.hat and every row in 0..@hat.rows {
+    every stitch in 0..@hat.stitches {
+      @cell(row, wrapped(stitch + distance, @hat.stitches)) == other.cell(row, stitch)
+    }
+  }
 }

@@ -196,6 +196,39 @@ pub proof fn starts_there(run: Run) {
   }
 }
 
+pub proof fn shift_carries_through(
+  run: Run,
+  other: Run,
+  distance: Int,
+  age: Int,
+  a: Dish,
+  b: Dish,
+) {
+  require other.start.is_shift_of(run.start, distance), other.pattern == run.pattern
+  require age >= 0, run.leads_to(age, a), other.leads_to(age, b)
+  claim b.is_shift_of(a, distance)
+
+  starts_there(run)
+  starts_there(other)
+  hat = a.hat
+  prove every row in 0..hat.rows {
+    every stitch in 0..hat.stitches {
+      run.levels(0, row, stitch) == other.levels(0, row, stitch + distance)
+    }
+  } by {
+    same_cell(other, 0, row, stitch + distance, row, other.around(stitch + distance))
+  }
+
+  stays_in_step(run, 0, other, 0, distance, age)
+  prove every row in 0..hat.rows {
+    every stitch in 0..hat.stitches {
+      b.cell(row, other.around(stitch + distance)) == a.cell(row, stitch)
+    }
+  } by {
+    same_cell(other, age, row, stitch + distance, row, other.around(stitch + distance))
+  }
+}
+
 // Only one dish has the model's levels.
 pub proof fn only_one_dish(run: Run, age: Int, a: Dish, b: Dish) {
   require run.leads_to(age, a), run.leads_to(age, b)

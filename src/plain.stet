@@ -21,6 +21,22 @@ pub fn grow(start: Dish, pattern: Pattern, steps: Size) -> Dish {
   current
 }
 
+// The hat has no seam: shifting the start just shifts what grows.
+pub proof fn has_no_seam(start: Dish, pattern: Pattern, steps: Size, distance: Int) {
+  claim grow(start.shifted(distance), pattern, steps)
+    .is_shift_of(grow(start, pattern, steps), distance)
+
+  moved = start.shifted(distance)
+  model.shift_carries_through(
+    Run { start, pattern },
+    Run { start: moved, pattern },
+    distance,
+    steps,
+    grow(start, pattern, steps),
+    grow(moved, pattern, steps),
+  )
+}
+
 fn step(before: Dish, pattern: Pattern) -> Dish {
   claim Run { start: before, pattern }.leads_to(1, result)
 
