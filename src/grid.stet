@@ -1,19 +1,9 @@
-// Gray-Scott reaction and diffusion, on 32 neighboring stitches at a time.
-//
-// Levels are 16-bit fractions and not floats. So a vector holds twice as many, diffusion needs only
-// averages, and every machine grows the same chart. growth.tests has the plain version.
-//
-// A step works in place, which keeps a typical hat in the processor's first cache. It goes up one
-// strip of 32 stitches after another, and stores each result one place before the cell that it
-// belongs to, where no later strip reads. So each step turns the ring by a stitch, and reading the
-// cells turns it back.
+// A band of rows, laid out for the vector code. Each step turns its rings by a stitch, and reading
+// the cells turns them back.
 import ./dish { Cell, Count, Dish }
+import ./layout { Layout }
 import ./pattern { Pattern }
-
-pub const lanes = 32
-const neighbors = 2  // A strip reads this many cells beyond those that it writes.
-
-type Vector = [u16; lanes]
+import ./strips { Sweep, close_ring, lanes, load, neighbors, store }
 
 // A band of a hat's rows, which may have a margin below and above. A margin is a copy of the next
 // band's nearest rows, and lets this one take a step for each of them before it needs a new copy.
@@ -24,16 +14,12 @@ type Vector = [u16; lanes]
 pub type Grid {
   stitches: Count,
   below: Size,  // rows of margin
-  own: Size,
+  own: Count,
   above: Size,
   levels: List<u16>,
 }
 
 pub type Side = below | above
-
-// Which levels a step changes. Each is the offset of a row, apart from `dye`, which is where a
-// row's dye begins in it.
-data Sweep { below: Size, bottom: Size, top: Size, above: Size, stride: Size, dye: Size }
 
 // Takes the rows `from..to`, and a margin on each side where the hat goes on.
 pub fn Grid.new(start: Dish, from: Size, to: Size, margin: Size) -> Grid {
@@ -150,130 +136,12 @@ pub simd fn Grid.advance(edit self, pattern: Pattern, steps: Size) {
 
   (stitches, size, stride) = (@stitches, ring_size(@stitches), row_stride(@stitches))
   (lowest, highest, last_row) = (@below, @below + @own - 1, @below + @own + @above - 1)
-  last_first = (stitches - 1) / lanes * lanes
   edit levels = @levels[..]
   for steps_left in reverse 0..steps {
     (bottom, top) = (max(lowest - steps_left, 0), min(highest + steps_left, last_row))
 
     // The hat's bottom and top rows are their own neighbors, so nothing flows out of the chart.
-    sweep = Sweep {
-      below: stride * max(bottom - 1, 0),
-      bottom: stride * bottom,
-      top: stride * top,
-      above: stride * min(top + 1, last_row),
-      stride,
-      dye: size,
-    }
-
-    for first in 0..last_first by lanes { step_strip(edit levels, sweep, first, pattern, none) }
-    step_strip(edit levels, sweep, last_first, pattern, stitches)
+    sweep = Sweep { below: max(bottom - 1, 0), bottom, top, above: min(top + 1, last_row) }
+    strips.step(edit levels, Layout { stitches, dye: size, stride }, sweep, pattern)
   }
-}
-
-// Steps the strip that begins at `first`. Each row is blurred sideways once, before it's
-// overwritten, and that blur stays in registers for the three rows that need it. The last strip is
-// given the number of stitches, and closes the rings as it goes, which is free while the vector
-// units are busy.
-inline fn step_strip(
-  edit levels: [u16],
-  sweep: Sweep,
-  first: Size,
-  pattern: Pattern,
-  stitches: Size?,
-) {
-  require sweep.below <= sweep.bottom <= sweep.top <= sweep.above
-  require sweep.above + sweep.dye + first + lanes + neighbors <= levels.size
-  require (stitches else 0) <= first + lanes
-
-  (feed, drain) = (pattern.feed, pattern.drain)
-  (food, dye) = (first, first + sweep.dye)
-  var at = sweep.bottom
-  var food_below = blur_sideways(levels, food + sweep.below)
-  var dye_below = blur_sideways(levels, dye + sweep.below)
-  var food_here = blur_sideways(levels, food + at), dye_here = blur_sideways(levels, dye + at)
-  loop {
-    above = min(at + sweep.stride, sweep.above)
-    food_above = blur_sideways(levels, food + above)
-    dye_above = blur_sideways(levels, dye + above)
-
-    // The dye only goes halfway to its blur, so it spreads half as fast as the food.
-    spread_food = blur(food_below, food_here, food_above)
-    spread_dye = mean(blur(dye_below, dye_here, dye_above), load(levels, dye + at + 1))
-    (new_food, new_dye) = react(spread_food, spread_dye, feed, drain)
-    store(edit levels, food + at, new_food)
-    store(edit levels, dye + at, new_dye)
-    if stitches is some(count) {
-      close_ring(edit levels, at, count)
-      close_ring(edit levels, at + sweep.dye, count)
-    }
-
-    if at == sweep.top { break }
-
-    (food_below, food_here) = (food_here, food_above)
-    (dye_below, dye_here) = (dye_here, dye_above)
-    at = above
-  }
-}
-
-// The levels are copied one by one, so that a ring of one stitch is repeated twice.
-inline fn close_ring(edit levels: [u16], ring: Size, stitches: Size) {
-  require ring + stitches + neighbors <= levels.size
-
-  levels[ring + stitches] = levels[ring]
-  levels[ring + stitches + 1] = levels[ring + 1]
-}
-
-// Gray-Scott's reaction over two units of time: 2uv² of the food turns to dye, the food is topped
-// up, and the dye drains. The sums saturate because a cell can't eat more food than it has, or be
-// more than full of dye.
-inline fn react(food: Vector, dye: Vector, feed: u16, drain: u16) -> (Vector, Vector) {
-  var new_food = [u16(0); lanes], new_dye = [u16(0); lanes]
-  for k in 0..lanes {
-    square = share(dye[k], dye[k])
-    eaten = share(food[k], square.saturating_add(square))
-    new_food[k] = food[k] - eaten + share(65_535 - food[k], feed)
-    new_dye[k] = (dye[k] - share(dye[k], drain)).saturating_add(eaten)
-  }
-
-  (new_food, new_dye)
-}
-
-// Returns `fraction` 65,536ths of `whole`.
-inline fn share(whole: u16, fraction: u16) -> u16 {
-  claim result <= whole
-
-  u16((u32(whole) * u32(fraction)) >> 16)
-}
-
-// Lane k has the blur around the cell at `at + k + 1`.
-inline fn blur_sideways(levels: [u16], at: Size) -> Vector {
-  require at + lanes + neighbors <= levels.size
-
-  blur(load(levels, at), load(levels, at + 1), load(levels, at + 2))
-}
-
-// Weighs the three by 1, 2 and 1.
-inline fn blur(before: Vector, middle: Vector, after: Vector) -> Vector {
-  mean(mean(before, after), middle)
-}
-
-// This is one instruction only while it has a loop to itself.
-inline fn mean(a: Vector, b: Vector) -> Vector {
-  var means = [u16(0); lanes]
-  for k in 0..lanes { means[k] = u16((u32(a[k]) + u32(b[k]) + 1) >> 1) }
-  means
-}
-
-inline fn load(levels: [u16], at: Size) -> Vector {
-  require at + lanes <= levels.size
-
-  var vector = [u16(0); lanes]
-  for k in 0..lanes { vector[k] = levels[at + k] }
-  vector
-}
-
-inline fn store(edit levels: [u16], at: Size, vector: Vector) {
-  require at + lanes <= levels.size
-
-  for k in 0..lanes { levels[at + k] = vector[k] }
 }

@@ -1,5 +1,5 @@
 import ./dish { Cell, Hat }
-import ./grid { lanes }
+import ./strips { lanes }
 import ./plain
 import ./samples { flickering_dish, noisy_dish }
 

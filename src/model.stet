@@ -48,7 +48,12 @@ pub spec fn blend(before: Levels, middle: Levels, after: Levels) -> Levels {
 pub spec fn halfway(a: Int, b: Int) -> Int { (a + b + 1) / 2 }
 
 pub spec fn reacted(pattern: Pattern, blurred: Levels, own_dye: Int) -> Levels {
-  (food, dye) = (blurred.food, halfway(blurred.dye, own_dye))
+  reaction(pattern, blurred.food, halfway(blurred.dye, own_dye))
+}
+
+pub spec fn reaction(pattern: Pattern, food: Int, dye: Int) -> Levels {
+  opaque
+
   eaten = food * min(2 * (dye * dye / 65_536), 65_535) / 65_536
   Levels {
     food: food - eaten + pattern.feed * (65_535 - food) / 65_536,

@@ -1,7 +1,7 @@
 // Cuts a hat into bands of rows, one for each core. Every plan grows the same chart, so the times
 // here, which were measured on one Xeon, only affect the speed.
 import ./dish { Count, Hat }
-import ./grid { lanes }
+import ./strips { lanes }
 
 const nanos_per_vector = 4    // to step 32 stitches once
 const nanos_per_round = 1500  // to post rows, and hear of the neighbors'
