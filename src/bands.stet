@@ -56,9 +56,7 @@ type Band {
   index: Size,
   grid: Grid,
   goal: Size,  // as of this band's latest lap
-  age: Size = 0,
   round: Size = 0,
-  lap_ago: List<u16> = [],
 }
 
 pub data Job { pattern: Pattern, plan: Plan, lap: Count = steps_in_lap }
@@ -106,16 +104,15 @@ fn grow_together(edit grown: Dish, steps: Size, job: Job) -> Size {
 fn gather(take stopped: List<Band>, edit grown: Dish, job: Job) -> Size {
   var bands = stopped
   bands.sort_by(band => band.index)
-  age = bands.map(band => band.age).max() else panic("no bands")
-  while bands.any(band => band.age < age) {
+  age = bands.map(band => band.grid.age).max() else panic("no bands")
+  while bands.any(band => band.grid.age < age) {
     for edit band in bands {
-      if band.age < age { _ = band.try_round(job, 0) }
+      if band.grid.age < age { _ = band.try_round(job, 0) }
     }
   }
 
   for band in bands {
-    first = job.plan.first_row(band.index, grown.hat.rows) * grown.hat.stitches
-    band.grid.write_cells(age, edit grown.cells[first..])
+    band.grid.write_cells(edit grown)
     ProcessCounters.give(counters.id(band.index), band.round + 1)
   }
 
@@ -152,24 +149,24 @@ fn Tally.take_bands(edit self) -> List<Band> { replace(edit @stopped, []) }
 fn Band.new(start: Dish, steps: Size, job: Job, index: Size) -> Band {
   (plan, rows) = (job.plan, start.hat.rows)
   (from, to) = (plan.first_row(index, rows), plan.first_row(index + 1, rows))
-  band = Band { index, grid: Grid(start, from, to, plan.margin), goal: steps }
+  band = Band { index, grid: Grid(start, job.pattern, from, to, plan.margin), goal: steps }
   band.post()
   band
 }
 
 // Returns false if the band is at its goal, or a neighbor's rows don't come in `patience` polls.
 fn Band.try_round(edit self, job: Job, patience: Int) -> Bool {
-  if @age == @goal or not @collect(:below, patience) or not @collect(:above, patience) {
+  if @grid.age == @goal or not @collect(:below, patience) or not @collect(:above, patience) {
     return false
   }
 
-  steps = min(job.plan.margin, min(@goal - @age, job.lap - @age % job.lap))
-  @grid.advance(job.pattern, steps)
-  @age += steps
+  steps = min(job.plan.margin, min(@goal - @grid.age, job.lap - @grid.age % job.lap))
+  @grid.advance(steps)
   @round += 1
   @post()
-  if @age % job.lap == 0 {
-    @goal = Progress.end_lap(@index, @age, not @grid.save(@age, edit @lap_ago))
+  if @grid.age % job.lap == 0 {
+    @grid.end_lap()
+    @goal = Progress.end_lap(@index, @grid.age, @grid.repeat is none)
   }
 
   true

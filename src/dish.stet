@@ -50,6 +50,11 @@ pub spec fn wrapped(stitch: Int, stitches: Int) -> Int {
   (stitch % stitches + stitches) % stitches
 }
 
+pub proof fn goes_around(stitch: Int, stitches: Int) {
+  require stitches > 0
+  claim wrapped(stitch + stitches, stitches) == wrapped(stitch, stitches)
+}
+
 pub proof fn moves_together(a: Int, b: Int, distance: Int, stitches: Int) {
   require stitches > 0, wrapped(a, stitches) == wrapped(b, stitches)
   claim wrapped(a + distance, stitches) == wrapped(b + distance, stitches)

@@ -1,9 +1,12 @@
 // A band of rows, laid out for the vector code. Each step turns its rings by a stitch, and reading
 // the cells turns them back.
-import ./dish { Cell, Count, Dish }
-import ./layout { Layout }
+part proofs/grid
+
+import ./dish { Cell, Count, Dish, wrapped }
+import ./layout { Layout, keeps_cells, keeps_rows }
+import ./model { Run }
 import ./pattern { Pattern }
-import ./strips { Sweep, close_ring, lanes, load, neighbors, store }
+import ./strips { Step, Sweep, close_ring, lanes, load, neighbors, store }
 
 // A band of a hat's rows, which may have a margin below and above. A margin is a copy of the next
 // band's nearest rows, and lets this one take a step for each of them before it needs a new copy.
@@ -12,80 +15,272 @@ import ./strips { Sweep, close_ring, lanes, load, neighbors, store }
 // first two levels after its last, which joins the sides. The padding after those is computed too,
 // but never reaches a stitch.
 pub type Grid {
-  stitches: Count,
-  below: Size,  // rows of margin
-  own: Count,
+  pattern: Pattern,
+  pub readonly first_row: Size,  // where its own rows begin in the hat
+  below: Size,                   // rows of margin
+  pub readonly own: Count,
   above: Size,
+  pub readonly age: Size = 0,  // the steps that it has taken
+  layout: Layout,
   levels: List<u16>,
+  lowest_fresh: Size,  // A margin's rows are stale from each step until they're copied again.
+  end_of_fresh: Size,
+  pub readonly repeat: Repeat? = none,  // the latest lap, if it left the own rows as they were
+  lap_ago: List<u16> = [],              // the own rows as that lap ended, from stitch 1 on
+  lap_end: Size = 0,
+  pub readonly origin: ProofOnly<Run?>,  // none if it has ever been given another run's rows
 }
+  claim strips.has_room(@layout), @lap_end <= @age
+  claim @lowest_fresh <= @below, @below + @own <= @end_of_fresh <= @below + @own + @above
+  claim if @origin is some(run) {
+    run.pattern == @pattern
+      and run.start.hat.stitches == @layout.stitches
+      and if @below == 0 { @first_row == 0 } else { @below <= @first_row }
+      and if @above == 0 {
+        @first_row + @own == run.start.hat.rows
+      } else {
+        @first_row + @own + @above <= run.start.hat.rows
+      }
+  }
+  // Each fresh row has the plain version's levels.
+  claim if @origin is some(run) {
+    every row in @lowest_fresh..@end_of_fresh {
+      is_ring(@layout, @levels, row, run, @age, @first_row - @below + row)
+    }
+  }
+  claim @lap_ago.is_empty() or @lap_ago.size == 2 * @layout.stitches * @own
+  claim if @origin is some(run) and not @lap_ago.is_empty() {
+    every row in 0..@own {
+      snug(@layout.stitches).holds(@lap_ago, row, run, @lap_end, @first_row + row, 0)
+    }
+  }
+  claim if @repeat is some(repeat) { repeat.to == @lap_end }
+  claim if @repeat is some(repeat) and @origin is some(run) {
+    every row in @first_row..@first_row + @own { run.has_repeated(row, repeat.from, repeat.to) }
+  }
 
 pub type Side = below | above
 
+// Two ages at which some rows had the same levels.
+pub data Repeat { from: Size, to: Size } where from < to
+
 // Takes the rows `from..to`, and a margin on each side where the hat goes on.
-pub fn Grid.new(start: Dish, from: Size, to: Size, margin: Size) -> Grid {
-  stitches = start.hat.stitches
+pub fn Grid.new(start: Dish, pattern: Pattern, from: Size, to: Size, margin: Size) -> Grid {
+  require from < to <= start.hat.rows
+  require from == 0 or 0 < margin <= from, to == start.hat.rows or 0 < margin <= start.hat.rows - to
+  claim result.origin == Run { start, pattern }, result.age == 0
+  claim result.first_row == from, result.own == to - from
+
+  spec run = Run { start, pattern }
+  proof model.starts_there(run)
   below = if from > 0 { margin } else { 0 }
   above = if to < start.hat.rows { margin } else { 0 }
-  (size, stride) = (ring_size(stitches), row_stride(stitches))
-  var levels = List.filled(stride * (below + to - from + above) + neighbors, u16(0))
-  for row in from..to {
-    food = stride * (below + row - from)
-    for stitch, cell in start.row(row) {
-      levels[food + stitch] = cell.food
-      levels[food + size + stitch] = cell.dye
+  (own, layout) = (to - from, padded(start.hat.stitches))
+  var levels = List.filled(layout.stride * (below + own + above) + neighbors, u16(0))
+  for row in below..below + own {
+    invariant every done in below..row {
+      is_ring(layout, levels, done, run, 0, from - below + done)
     }
 
-    close_ring(edit levels, food, stitches)
-    close_ring(edit levels, food + size, stitches)
+    spec before = levels
+    write_ring(edit levels, layout, row, start.row(from - below + row))
+    proof keeps_rings(layout, before, levels, row, run, 0, from - below)
+    prove is_ring(layout, levels, row, run, 0, from - below + row) by {
+      unfold layout.holds(levels, row, run, 0, from - below + row, 0)
+    }
   }
 
-  Grid { stitches, below, own: to - from, above, levels }
+  Grid {
+    pattern,
+    first_row: from,
+    below,
+    own,
+    above,
+    layout,
+    levels,
+    lowest_fresh: below,
+    end_of_fresh: below + own,
+    origin: proof_only(run),
+  }
 }
 
-fn ring_size(stitches: Count) -> Size { (stitches + neighbors).round_up(lanes) }
+fn write_ring(edit levels: [u16], layout: Layout, row: Size, cells: [Cell]) {
+  proved require strips.has_room(layout), cells.size == layout.stitches
+  claim layout.only_changes(row, old levels, levels), layout.is_closed(levels, row)
+  claim every place in 0..cells.size {
+    layout.cell(levels, row, place) == model.levels_of(cells[place])
+  }
+
+  (food, dye) = (layout.stride * row, layout.stride * row + layout.dye)
+  for stitch, cell in cells {
+    invariant layout.only_changes(row, old levels, levels)
+    invariant every place in 0..stitch {
+      layout.cell(levels, row, place) == model.levels_of(cells[place])
+    }
+
+    levels[food + stitch] = cell.food
+    levels[dye + stitch] = cell.dye
+  }
+
+  close_ring(edit levels, food, layout.stitches)
+  close_ring(edit levels, dye, layout.stitches)
+}
 
 // Long rows get a spare vector. If they were a power of two apart, a strip's vectors would all
 // compete for the same few places in the cache.
-fn row_stride(stitches: Count) -> Size {
-  size = ring_size(stitches)
-  if size < 256 { 2 * size } else { 2 * size + lanes }
+fn padded(stitches: Count) -> Layout {
+  claim result.stitches == stitches, strips.has_room(result)
+
+  size = (stitches + neighbors).round_up(lanes)
+  Layout { stitches, dye: size, stride: if size < 256 { 2 * size } else { 2 * size + lanes } }
 }
 
-// Writes the band's own rows at the start of `cells`. `age` is the number of steps that it has
-// taken.
-pub fn Grid.write_cells(self, age: Size, edit cells: [Cell]) {
-  (size, stride) = (ring_size(@stitches), row_stride(@stitches))
-  first = (-age).floor_mod(@stitches)
-  var written: Size = 0
-  for row in @below..@below + @own {
-    food = stride * row
-    for (from, to) in [(first, @stitches), (0, first)] {
-      for at in food + from..food + to {
-        cells[written] = Cell { food: @levels[at], dye: @levels[at + size] }
-        written += 1
-      }
+fn snug(stitches: Count) -> Layout { Layout { stitches, dye: stitches, stride: 2 * stitches } }
+
+// Writes the band's own rows in their places in the dish.
+pub fn Grid.write_cells(self, edit grown: Dish) {
+  require grown.hat.stitches == @layout.stitches, @first_row + @own <= grown.hat.rows
+  claim grown.hat == old grown.hat
+  claim every at in 0..@first_row * grown.hat.stitches { grown.cells[at] == (old grown).cells[at] }
+  claim if @origin is some(run) {
+    every row in @first_row..@first_row + @own { run.has_row(@age, grown, row) }
+  }
+
+  stitches = @layout.stitches
+  for row in @first_row..@first_row + @own {
+    invariant grown.hat == old grown.hat
+    invariant every at in 0..@first_row * stitches { grown.cells[at] == (old grown).cells[at] }
+    invariant if @origin is some(run) {
+      every done in @first_row..row { run.has_row(@age, grown, done) }
+    }
+
+    spec before = grown
+    @read_ring(row - @first_row + @below, edit grown.cells.chunk(row, stitches))
+    proof if @origin is some(run) {
+      prove run.has_row(@age, grown, row) by { unfold run.has_row(@age, grown, row) }
+      model.keeps_rows_below(run, @age, before, grown, row)
     }
   }
 }
 
-// Saves the band's own levels, from stitch 1 on, and returns whether `saved` held them already.
-pub fn Grid.save(self, age: Size, edit saved: List<u16>) -> Bool {
-  (size, stride) = (ring_size(@stitches), row_stride(@stitches))
-  var is_same = not saved.is_empty(), at: Size = 0
-  saved.grow_to(2 * @stitches * @own, 0)
-  first = (-age).floor_mod(@stitches)
-  for row in @below..@below + @own {
-    for ring in [stride * row, stride * row + size] {
-      for (from, to) in [(first, @stitches), (0, first)] {
-        levels = @levels[ring + from..ring + to]
-        is_same = is_same and saved[at..at + levels.size] == levels
-        saved[at..at + levels.size].copy_from(levels)
-        at += levels.size
-      }
+fn Grid.read_ring(self, row: Size, edit cells: [Cell]) {
+  proved require @below <= row < @below + @own, cells.size == @layout.stitches
+  claim if @origin is some(run) {
+    every stitch in 0..cells.size {
+      model.levels_of(cells[stitch]) == run.levels(@age, @first_row - @below + row, stitch)
     }
   }
 
+  first = (-@age).floor_mod(@layout.stitches)
+  (food, dye) = (@layout.stride * row, @layout.stride * row + @layout.dye)
+  for stitch, edit cell in cells {
+    invariant every done in 0..stitch {
+      model.levels_of(cells[done]) == @layout.cell(@levels, row, turned(done, first, cells.size))
+    }
+
+    place = turned(stitch, first, @layout.stitches)
+    cell = Cell { food: @levels[food + place], dye: @levels[dye + place] }
+  }
+
+  proof if @origin is some(run) {
+    turns_back(@layout, @levels, row, run, @age, @first_row - @below + row, first)
+  }
+}
+
+// Where a stitch is in a ring that has stitch 1 at `first`.
+fn turned(stitch: Size, first: Size, stitches: Size) -> Int {
+  if stitch < stitches - first { stitch + first } else { stitch + first - stitches }
+}
+
+// Notes whether the band's own rows are as they were at the end of the lap before.
+pub fn Grid.end_lap(edit self) {
+  require @age > @lap_end
+  claim @is_same_band(old self), @age == old @age, @origin == old @origin
+
+  (layout, saved) = (@layout, snug(@layout.stitches))
+  first = (-@age).floor_mod(layout.stitches)
+  var is_same = not @lap_ago.is_empty()
+  @lap_ago.grow_to(saved.stride * @own, 0)
+  for row in 0..@own {
+    invariant @lap_ago.size == max(saved.stride * @own, old @lap_ago.size)
+    invariant if is_same { @lap_ago == old @lap_ago and not @lap_ago.is_empty() }
+    invariant if @origin is some(run) {
+      every done in 0..row { saved.holds(@lap_ago, done, run, @age, @first_row + done, 0) }
+    }
+
+    spec before = @lap_ago
+    is_row_same = save_row(@levels, layout, @below + row, first, edit @lap_ago, row)
+    is_same = is_same and is_row_same
+    proof if @origin is some(run) {
+      turns_back(layout, @levels, @below + row, run, @age, @first_row + row, first)
+      unfold saved.holds(@lap_ago, row, run, @age, @first_row + row, 0)
+      prove saved.holds(@lap_ago, row, run, @age, @first_row + row, 0)
+      keeps_rows(saved, before, @lap_ago, row, run, @age, @first_row, 0)
+    }
+  }
+
+  proof if is_same and @origin is some(run) {
+    prove every row in @first_row..@first_row + @own { run.has_repeated(row, @lap_end, @age) } by {
+      repeats(saved, @lap_ago, row - @first_row, run, @lap_end, @age, row)
+    }
+  }
+
+  @repeat = if is_same { Repeat { from: @lap_end, to: @age } } else { none }
+  @lap_end = @age
+}
+
+// Copies a row from stitch 1 on, and returns whether `saved` held it already.
+fn save_row(
+  levels: [u16],
+  layout: Layout,
+  row: Size,
+  first: Size,
+  edit saved: [u16],
+  saved_row: Size,
+) -> Bool {
+  require first < layout.stitches
+  claim snug(layout.stitches).only_changes(saved_row, old saved, saved)
+  claim if result { saved == old saved }
+  claim every stitch in 0..layout.stitches {
+    snug(layout.stitches).cell(saved, saved_row, stitch)
+      == layout.cell(levels, row, turned(stitch, first, layout.stitches))
+  }
+
+  (stitches, from, to) = (layout.stitches, layout.stride * row, 2 * layout.stitches * saved_row)
+  is_food_same = save_ring(levels, from, stitches, first, edit saved, to)
+  is_dye_same = save_ring(levels, from + layout.dye, stitches, first, edit saved, to + stitches)
+  is_food_same and is_dye_same
+}
+
+fn save_ring(
+  levels: [u16],
+  from: Size,
+  stitches: Size,
+  first: Size,
+  edit saved: [u16],
+  to: Size,
+) -> Bool {
+  require first < stitches, from + stitches <= levels.size, to + stitches <= saved.size
+  claim if result { saved == old saved }
+  claim every at in 0..saved.size {
+    saved[at]
+      == if to <= at < to + stitches {
+        levels[from + turned(at - to, first, stitches)]
+      } else {
+        (old saved)[at]
+      }
+  }
+
+  (head, tail) = (levels[from + first..from + stitches], levels[from..from + first])
+  (middle, end) = (to + head.size, to + stitches)
+  is_same = saved[to..middle] == head and saved[middle..end] == tail
+  saved[to..middle].copy_from(head)
+  saved[middle..end].copy_from(tail)
   is_same
+}
+
+pub spec fn Grid.is_same_band(self, other: Grid) -> Bool {
+  @first_row == other.first_row and @own == other.own
 }
 
 // The levels in a parcel of rows for another band. It leaves out any vector that's only padding.
@@ -99,11 +294,11 @@ fn Grid.margin(self, side: Side) -> Size {
 
 // Packs the rows that the band on that side needs for its margin.
 pub simd fn Grid.pack(self, side: Side, edit parcel: [u16]) {
-  (size, stride) = (ring_size(@stitches), row_stride(@stitches))
+  (size, stride) = (@layout.dye, @layout.stride)
   first_row = if side is :below { @below } else { @below + @own - @above }
   var at: Size = 0
   for row in first_row..first_row + @margin(side) {
-    for first in 0..@stitches by lanes {
+    for first in 0..@layout.stitches by lanes {
       store(edit parcel, at, load(@levels, stride * row + first))
       store(edit parcel, at + lanes, load(@levels, stride * row + size + first))
       at += 2 * lanes
@@ -113,9 +308,10 @@ pub simd fn Grid.pack(self, side: Side, edit parcel: [u16]) {
 
 // Fills a margin with what the band on that side has packed.
 pub simd fn Grid.unpack(edit self, side: Side, parcel: [u16]) {
-  (stitches, size, stride) = (@stitches, ring_size(@stitches), row_stride(@stitches))
+  (stitches, size, stride) = (@layout.stitches, @layout.dye, @layout.stride)
   first_row = if side is :below { 0 } else { @below + @own }
   end = first_row + @margin(side)
+  @origin = proof_only(none)
   edit levels = @levels[..]
   var at: Size = 0
   for row in first_row..end {
@@ -128,20 +324,39 @@ pub simd fn Grid.unpack(edit self, side: Side, parcel: [u16]) {
     close_ring(edit levels, stride * row, stitches)
     close_ring(edit levels, stride * row + size, stitches)
   }
+
+  if side is :below { @lowest_fresh = 0 } else { @end_of_fresh = end }
 }
 
 // Each step leaves out one more row of each margin, as only the band's own rows matter at the end.
-pub simd fn Grid.advance(edit self, pattern: Pattern, steps: Size) {
+pub simd fn Grid.advance(edit self, steps: Size) {
   require @below == 0 or steps <= @below, @above == 0 or steps <= @above
+  require @lowest_fresh == 0, @end_of_fresh == @below + @own + @above
+  claim @is_same_band(old self), @age == old @age + steps, @origin == old @origin
+  claim @repeat == old @repeat
 
-  (stitches, size, stride) = (@stitches, ring_size(@stitches), row_stride(@stitches))
+  (layout, pattern) = (@layout, @pattern)
   (lowest, highest, last_row) = (@below, @below + @own - 1, @below + @own + @above - 1)
+  spec (origin, end_age, base) = (@origin, @age + steps, @first_row - @below)
   edit levels = @levels[..]
   for steps_left in reverse 0..steps {
+    invariant if origin is some(run) {
+      every row in max(lowest - steps_left, 0)..min(highest + steps_left, last_row) + 1 {
+        is_ring(layout, levels, row, run, end_age - steps_left, base + row)
+      }
+    }
+
     (bottom, top) = (max(lowest - steps_left, 0), min(highest + steps_left, last_row))
 
     // The hat's bottom and top rows are their own neighbors, so nothing flows out of the chart.
     sweep = Sweep { below: max(bottom - 1, 0), bottom, top, above: min(top + 1, last_row) }
-    strips.step(edit levels, Layout { stitches, dye: size, stride }, sweep, pattern)
+    spec step = Step { layout, sweep, pattern, before: levels }
+    strips.step(edit levels, layout, sweep, pattern)
+    proof if origin is some(run) {
+      steps_rings(step, levels, run, end_age - steps_left - 1, base)
+    }
   }
+
+  @age += steps
+  (@lowest_fresh, @end_of_fresh) = (lowest, highest + 1)
 }

@@ -4,22 +4,43 @@
 // 12 steps. Once every level is what it was a lap of steps ago, further laps can't change anything,
 // and they're skipped.
 import ./dish { Count, Dish }
-import ./grid { Grid }
+import ./grid { Grid, Repeat }
+import ./model { Run }
 import ./pattern { Pattern }
+import ./plain
 
 // A multiple of the usual periods. Any length gives the same chart.
 pub const steps_in_lap = 240
 
 pub fn grow(take start: Dish, pattern: Pattern, steps: Size, lap: Count = steps_in_lap) -> Dish {
-  var whole = Grid(start, 0, start.hat.rows, 0), lap_ago = List<u16>(), age: Size = 0
-  for _ in 0..steps / lap {
-    whole.advance(pattern, lap)
-    age += lap
-    if whole.save(age, edit lap_ago) { break }
+  // It grows exactly what the plain version does.
+  claim result == plain.grow(old start, pattern, steps)
+  claim Run { start: old start, pattern }.leads_to(steps, result)
+
+  spec run = Run { start, pattern }
+  var whole = Grid(start, pattern, 0, start.hat.rows, 0)
+  while whole.repeat is none and steps - whole.age >= lap {
+    invariant whole.origin == run, whole.first_row == 0, whole.own == run.start.hat.rows
+    invariant whole.age <= steps
+
+    whole.advance(lap)
+    whole.end_lap()
   }
 
-  whole.advance(pattern, steps % lap)
+  spec stopped_at = whole.age
+  whole.advance(steps_needed(steps - whole.age, whole.repeat))
   var grown = start
-  whole.write_cells(age + steps % lap, edit grown.cells[..])
+  whole.write_cells(edit grown)
+  prove run.leads_to(whole.age, grown)
+  proof if whole.repeat is some(repeat) {
+    model.skips_periods(run, repeat.from, repeat.to, whole.age, steps - whole.age, grown)
+  }
+
+  proof model.only_one_dish(run, steps, grown, plain.grow(run.start, pattern, steps))
   grown
+}
+
+// Leaves out the whole periods, if every row of the hat has repeated.
+pub fn steps_needed(steps: Size, repeat: Repeat?) -> Size {
+  if repeat is some(seen) { steps % (seen.to - seen.from) } else { steps }
 }

@@ -1,6 +1,5 @@
 import ./dish { Cell, Hat }
 import ./strips { lanes }
-import ./plain
 import ./samples { flickering_dish, noisy_dish }
 
 type Stitches = Int where 1 <= it <= 70

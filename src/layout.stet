@@ -1,6 +1,6 @@
 // Where a list of levels keeps each cell.
 import ./dish { Count }
-import ./model { Levels, blend }
+import ./model { Levels, Run, blend }
 
 // Rows are `stride` levels apart. Each has a ring of food, and `dye` levels later a ring of dye.
 pub data Layout { stitches: Count, dye: Size, stride: Size }
@@ -9,6 +9,23 @@ pub data Layout { stitches: Count, dye: Size, stride: Size }
 pub spec fn Layout.cell(self, levels: [u16], row: Int, place: Int) -> Levels {
   at = @stride * row + place
   Levels { food: levels.get(at) else 0, dye: levels.get(at + @dye) else 0 }
+}
+
+// The row has what `hat_row` does at that age, with the stitch at index `turn` in its first place.
+pub spec fn Layout.holds(
+  self,
+  levels: [u16],
+  row: Int,
+  run: Run,
+  age: Int,
+  hat_row: Int,
+  turn: Int,
+) -> Bool {
+  opaque
+
+  every place in 0..@stitches {
+    @cell(levels, row, place) == run.levels(age, hat_row, place + turn)
+  }
 }
 
 // The row repeats its first two cells after its last.
@@ -36,4 +53,27 @@ pub proof fn keeps_cells(layout: Layout, before: [u16], after: [u16], row: Int, 
 
   stride = layout.stride
   prove stride * other + stride <= stride * row or stride * row + stride <= stride * other
+}
+
+// `base` is the row of the hat that the list's first row stands for.
+pub proof fn keeps_rows(
+  layout: Layout,
+  before: [u16],
+  after: [u16],
+  changed: Int,
+  run: Run,
+  age: Int,
+  base: Int,
+  turn: Int,
+) {
+  require layout.only_changes(changed, before, after)
+  claim every row: Int {
+    if row != changed and layout.holds(before, row, run, age, base + row, turn) {
+      layout.holds(after, row, run, age, base + row, turn)
+    }
+  } by {
+    if row != changed { keeps_cells(layout, before, after, changed, row) }
+    unfold layout.holds(before, row, run, age, base + row, turn)
+    unfold layout.holds(after, row, run, age, base + row, turn)
+  }
 }

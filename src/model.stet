@@ -70,6 +70,33 @@ pub spec fn Run.leads_to(self, age: Int, grown: Dish) -> Bool {
   }
 }
 
+// The dish has one of the hat's rows as it is after `age` steps.
+pub spec fn Run.has_row(self, age: Int, grown: Dish, row: Int) -> Bool {
+  opaque
+
+  0 <= row < grown.hat.rows and every stitch in 0..grown.hat.stitches {
+    levels_of(grown.cell(row, stitch)) == @levels(age, row, stitch)
+  }
+}
+
+pub spec fn Run.has_repeated(self, row: Int, from: Int, to: Int) -> Bool {
+  opaque
+
+  every stitch in 0..@start.hat.stitches { @levels(from, row, stitch) == @levels(to, row, stitch) }
+}
+
+pub proof fn keeps_rows_below(run: Run, age: Int, before: Dish, after: Dish, end: Int) {
+  require before.hat == after.hat, 0 <= end <= after.hat.rows
+  require every at in 0..end * after.hat.stitches { after.cells[at] == before.cells[at] }
+  claim every row in 0..end {
+    if run.has_row(age, before, row) { run.has_row(age, after, row) }
+  } by {
+    unfold run.has_row(age, before, row)
+    unfold run.has_row(age, after, row)
+    prove row * after.hat.stitches + after.hat.stitches <= end * after.hat.stitches
+  }
+}
+
 // Two names for one cell have the same levels.
 pub proof fn same_cell(run: Run, age: Int, row: Int, stitch: Int, y: Int, x: Int) {
   require run.nearest_row(row) == run.nearest_row(y), run.around(stitch) == run.around(x)
@@ -231,6 +258,22 @@ pub proof fn shift_carries_through(
     }
   } by {
     same_cell(other, age, row, stitch + distance, row, other.around(stitch + distance))
+  }
+}
+
+// Once every row has repeated, any number of whole periods can be left out.
+pub proof fn skips_periods(run: Run, from: Int, to: Int, age: Int, skipped: Int, grown: Dish) {
+  require 0 <= from < to, from <= age, skipped >= 0, skipped % (to - from) == 0
+  require every row in 0..run.start.hat.rows { run.has_repeated(row, from, to) }
+  require run.leads_to(age, grown)
+  decreases skipped
+  claim run.leads_to(age + skipped, grown)
+
+  period = to - from
+  if skipped > 0 {
+    skips_periods(run, from, to, age, skipped - period, grown)
+    prove is_in_step(run, from, run, to, 0)
+    stays_in_step(run, from, run, to, 0, age + skipped - to)
   }
 }
 

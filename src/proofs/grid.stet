@@ -1,0 +1,119 @@
+// The terms and lemmas that tie a grid's levels to the model's.
+part of grid
+
+// The row has the levels of `hat_row`, turned by a stitch for each step, and is closed.
+spec fn is_ring(layout: Layout, levels: [u16], row: Int, run: Run, age: Int, hat_row: Int) -> Bool {
+  layout.holds(levels, row, run, age, hat_row, age) and layout.is_closed(levels, row)
+}
+
+// `base` is the row of the hat that the list's first row stands for.
+proof fn keeps_rings(
+  layout: Layout,
+  before: [u16],
+  after: [u16],
+  changed: Int,
+  run: Run,
+  age: Int,
+  base: Int,
+) {
+  require strips.has_room(layout), layout.only_changes(changed, before, after)
+  claim every row: Int {
+    if row != changed and is_ring(layout, before, row, run, age, base + row) {
+      is_ring(layout, after, row, run, age, base + row)
+    }
+  } by {
+    if row != changed { keeps_cells(layout, before, after, changed, row) }
+    unfold layout.holds(before, row, run, age, base + row, age)
+    unfold layout.holds(after, row, run, age, base + row, age)
+  }
+}
+
+// Reading a ring from `first` on undoes its turns.
+proof fn turns_back(
+  layout: Layout,
+  levels: [u16],
+  row: Int,
+  run: Run,
+  age: Size,
+  hat_row: Int,
+  first: Size,
+) {
+  require layout.stitches == run.start.hat.stitches, first == (-age).floor_mod(layout.stitches)
+  require layout.holds(levels, row, run, age, hat_row, age)
+  claim every stitch in 0..layout.stitches {
+    layout.cell(levels, row, turned(stitch, first, layout.stitches))
+      == run.levels(age, hat_row, stitch)
+  } by {
+    place = turned(stitch, first, layout.stitches)
+    unfold layout.holds(levels, row, run, age, hat_row, age)
+    prove wrapped(place + age, layout.stitches) == stitch by {
+      unfold wrapped(place + age, layout.stitches)
+    }
+
+    model.same_cell(run, age, hat_row, place + age, hat_row, stitch)
+  }
+}
+
+proof fn repeats(layout: Layout, levels: [u16], row: Int, run: Run, a: Int, b: Int, hat_row: Int) {
+  require layout.stitches == run.start.hat.stitches
+  require layout.holds(levels, row, run, a, hat_row, 0)
+  require layout.holds(levels, row, run, b, hat_row, 0)
+  claim run.has_repeated(hat_row, a, b)
+
+  unfold layout.holds(levels, row, run, a, hat_row, 0)
+  unfold layout.holds(levels, row, run, b, hat_row, 0)
+  unfold run.has_repeated(hat_row, a, b)
+}
+
+// A sweep takes its rows a step further, as long as it only runs out of neighbors where the hat
+// does.
+proof fn steps_rings(step: Step, after: [u16], run: Run, age: Int, base: Int) {
+  spec (layout, sweep) = (step.layout, step.sweep)
+
+  require sweep.is_valid(), age >= 0
+  require step.pattern == run.pattern, layout.stitches == run.start.hat.stitches
+  require 0 <= base + sweep.below, base + sweep.above < run.start.hat.rows
+  require sweep.below < sweep.bottom or base + sweep.bottom == 0
+  require sweep.above > sweep.top or base + sweep.top == run.start.hat.rows - 1
+  require every row in sweep.below..sweep.above + 1 {
+    is_ring(layout, step.before, row, run, age, base + row)
+  }
+
+  require every row in sweep.bottom..sweep.top + 1 { step.has_reached(after, row, layout.stitches) }
+
+  claim every row in sweep.bottom..sweep.top + 1 {
+    is_ring(layout, after, row, run, age + 1, base + row)
+  } by {
+    unfold step.has_reached(after, row, layout.stitches)
+    unfold layout.holds(after, row, run, age + 1, base + row, age + 1)
+    (under, over) = (max(row - 1, sweep.below), min(row + 1, sweep.above))
+    prove every place in 0..layout.stitches {
+      step.outcome(row, place) == run.levels(age + 1, base + row, place + age + 1)
+    } by {
+      stitch = place + age + 1
+      unfold step.outcome(row, place)
+      model.one_step(run, age, base + row, stitch)
+      blends(layout, step.before, under, run, age, base + under, place)
+      blends(layout, step.before, row, run, age, base + row, place)
+      blends(layout, step.before, over, run, age, base + over, place)
+      model.same_sideways(run, age, base + under, stitch, base + row - 1, stitch)
+      model.same_sideways(run, age, base + over, stitch, base + row + 1, stitch)
+    }
+  }
+}
+
+// A closed ring has each stitch's neighbors beside it, even at the join.
+proof fn blends(layout: Layout, levels: [u16], row: Int, run: Run, age: Int, y: Int, place: Int) {
+  require is_ring(layout, levels, row, run, age, y)
+  require layout.stitches == run.start.hat.stitches, 0 <= place < layout.stitches
+  claim layout.sideways(levels, row, place) == run.sideways(age, y, place + age + 1)
+  claim layout.cell(levels, row, place + 1) == run.levels(age, y, place + age + 1)
+
+  stitches = layout.stitches
+  unfold layout.holds(levels, row, run, age, y, age)
+  unfold run.sideways(age, y, place + age + 1)
+  dish.goes_around(age, stitches)
+  dish.goes_around(age + 1, stitches)
+  model.same_cell(run, age, y, stitches + age, y, age)
+  model.same_cell(run, age, y, stitches + age + 1, y, age + 1)
+}
