@@ -9,7 +9,7 @@ import cores
 import net { ProcessCounters }
 import serving
 import ./dish { Count, Dish, Hat }
-import ./grid { Grid, Side }
+import ./grid { Grid, Parcel, Side }
 import ./growth { steps_in_lap }
 import ./pattern { Pattern }
 import ./plan { Plan }
@@ -26,7 +26,7 @@ port Mail {
   collect(box: Int, edit band: Band, side: Side) -> Bool
 }
 
-locked type Mailbox { parcel: List<u16>, round: Size? = none }
+locked type Mailbox { parcel: Parcel, round: Size? = none }
 
 Mailbox is Mail {
   fn post(edit self, _box: Int, band: Band, side: Side) {
@@ -120,8 +120,7 @@ fn gather(take stopped: List<Band>, edit grown: Dish, job: Job) -> Size {
 }
 
 fn mailboxes(hat: Hat, plan: Plan) -> List<Mailbox> {
-  size = grid.parcel_size(hat.stitches, plan.margin)
-  List.filled_by(2 * (plan.bands - 1), _ => Mailbox { parcel: List.filled(size, 0) })
+  List.filled_by(2 * (plan.bands - 1), _ => Mailbox { parcel: Parcel(hat.stitches, plan.margin) })
 }
 
 fn Tally.new(steps: Size, job: Job) -> Tally {

@@ -1,6 +1,6 @@
 // A band of rows, laid out for the vector code. Each step turns its rings by a stitch, and reading
 // the cells turns them back.
-part proofs/grid
+part parcels, proofs/grid
 
 import ./dish { Cell, Count, Dish, wrapped }
 import ./layout { Layout, keeps_cells, keeps_rows }
@@ -122,8 +122,7 @@ fn write_ring(edit levels: [u16], layout: Layout, row: Size, cells: [Cell]) {
     levels[dye + stitch] = cell.dye
   }
 
-  close_ring(edit levels, food, layout.stitches)
-  close_ring(edit levels, dye, layout.stitches)
+  close_row(edit levels, layout, row)
 }
 
 // Long rows get a spare vector. If they were a power of two apart, a strip's vectors would all
@@ -283,49 +282,15 @@ pub spec fn Grid.is_same_band(self, other: Grid) -> Bool {
   @first_row == other.first_row and @own == other.own
 }
 
-// The levels in a parcel of rows for another band. It leaves out any vector that's only padding.
-pub fn parcel_size(stitches: Count, rows: Size) -> Size { 2 * rows * stitches.round_up(lanes) }
-
-pub fn Grid.has_margin(self, side: Side) -> Bool { @margin(side) > 0 }
-
-fn Grid.margin(self, side: Side) -> Size {
-  if side is :below { @below } else { @above }
-}
-
-// Packs the rows that the band on that side needs for its margin.
-pub simd fn Grid.pack(self, side: Side, edit parcel: [u16]) {
-  (size, stride) = (@layout.dye, @layout.stride)
-  first_row = if side is :below { @below } else { @below + @own - @above }
-  var at: Size = 0
-  for row in first_row..first_row + @margin(side) {
-    for first in 0..@layout.stitches by lanes {
-      store(edit parcel, at, load(@levels, stride * row + first))
-      store(edit parcel, at + lanes, load(@levels, stride * row + size + first))
-      at += 2 * lanes
-    }
-  }
-}
-
-// Fills a margin with what the band on that side has packed.
-pub simd fn Grid.unpack(edit self, side: Side, parcel: [u16]) {
-  (stitches, size, stride) = (@layout.stitches, @layout.dye, @layout.stride)
-  first_row = if side is :below { 0 } else { @below + @own }
-  end = first_row + @margin(side)
-  @origin = proof_only(none)
-  edit levels = @levels[..]
-  var at: Size = 0
-  for row in first_row..end {
-    for first in 0..stitches by lanes {
-      store(edit levels, stride * row + first, load(parcel, at))
-      store(edit levels, stride * row + size + first, load(parcel, at + lanes))
-      at += 2 * lanes
-    }
-
-    close_ring(edit levels, stride * row, stitches)
-    close_ring(edit levels, stride * row + size, stitches)
+inline fn close_row(edit levels: [u16], layout: Layout, row: Size) {
+  proved require strips.has_room(layout)
+  claim layout.only_changes(row, old levels, levels), layout.is_closed(levels, row)
+  claim every place in 0..layout.stitches {
+    layout.cell(levels, row, place) == layout.cell(old levels, row, place)
   }
 
-  if side is :below { @lowest_fresh = 0 } else { @end_of_fresh = end }
+  close_ring(edit levels, layout.stride * row, layout.stitches)
+  close_ring(edit levels, layout.stride * row + layout.dye, layout.stitches)
 }
 
 // Each step leaves out one more row of each margin, as only the band's own rows matter at the end.
