@@ -11,7 +11,9 @@ import serving
 import ./dish { Count, Dish, Hat }
 import ./grid { Grid, Parcel, Side }
 import ./growth { steps_in_lap }
+import ./model { Run }
 import ./pattern { Pattern }
+import ./plain
 import ./plan { Plan }
 
 const polls_per_look = 256
@@ -61,47 +63,79 @@ type Band {
 
 pub data Job { pattern: Pattern, plan: Plan, lap: Count = steps_in_lap }
 
-// Returns what `growth.grow` does.
 pub fn grow(take start: Dish, steps: Size, job: Job) -> Dish {
   require job.plan.fits(start.hat.rows)
 
+  // It grows exactly what the plain version does, on any plan and with any timing.
+  claim if is_mail_unmixed() { result == plain.grow(old start, job.pattern, steps) }
+
   if job.plan.bands == 1 { return growth.grow(start, job.pattern, steps, job.lap) }
 
+  spec run = Run { start, pattern: job.pattern }
   first_steps_alone = 8 * job.plan.good_run
   var grown = start, left = steps, steps_alone = first_steps_alone
   while left > 0 {
+    invariant if is_mail_unmixed() { run.is_on_course(steps, grown, left) }
+
     before = left
-    left = grow_together(edit grown, left, job)
+    spec earlier = grown
+    bands = grow_together(grown, left, job)
+    left = join(bands, edit grown, left, job.pattern)
+    proof if is_mail_unmixed() { model.gets_closer(run, steps, earlier, before, grown, left) }
     if before - left >= job.plan.good_run {
       steps_alone = first_steps_alone
     } else if left > 0 {
       alone = min(left, steps_alone)
+      spec stopped = grown
       grown = growth.grow(grown, job.pattern, alone, job.lap)
+      proof if is_mail_unmixed() {
+        model.leaves(Run { start: stopped, pattern: job.pattern }, alone, grown, left - alone)
+        model.gets_closer(run, steps, stopped, left, grown, left - alone)
+      }
+
       left -= alone
       steps_alone = 2 * alone
     }
   }
 
+  proof if is_mail_unmixed() {
+    model.starts_there(Run { start: grown, pattern: job.pattern })
+    model.only_one_dish(run, steps, grown, plain.grow(run.start, job.pattern, steps))
+  }
+
   grown
 }
 
-// Returns the number of steps that are left, if the bands gave up.
-fn grow_together(edit grown: Dish, steps: Size, job: Job) -> Size {
-  var boxes = mailboxes(grown.hat, job.plan)
+// What the proof has to take on trust, as it can't see inside a lock: the bands that come back
+// began as this dish, and got no rows from any other. Each call makes its own boxes and bands.
+spec fn is_mail_unmixed() -> Bool {
+  every grow_together(start, _, job) returned bands {
+    are_from(bands, Run { start, pattern: job.pattern })
+  }
+}
+
+spec fn are_from(bands: [Band], run: Run) -> Bool {
+  every band in bands { band.grid.origin == run }
+}
+
+// Grows the bands until they reach their goal or give up.
+fn grow_together(start: Dish, steps: Size, job: Job) -> List<Band> {
+  claim before Band.new(from, _, its_job, _) { from == start and its_job == job }
+
+  var boxes = mailboxes(start.hat, job.plan)
   with Mail = edit boxes, Progress = Tally(steps, job) {
     cores.each(job.plan.bands, index => {
-      var band = Band(grown, steps, job, index)
+      var band = Band(start, steps, job, index)
       while band.try_round(job, job.plan.patience) {}
       Progress.hand_in(band)
     })
 
-    gather(Progress.take_bands(), edit grown, job)
+    gather(Progress.take_bands(), job)
   }
 }
 
-// Brings any bands that are behind up to the leader's age, and puts their cells in the dish.
-// Returns the number of steps that are left.
-fn gather(take stopped: List<Band>, edit grown: Dish, job: Job) -> Size {
+// Puts the bands in order, and brings any that are behind up to the leader's age.
+fn gather(take stopped: List<Band>, job: Job) -> List<Band> {
   var bands = stopped
   bands.sort_by(band => band.index)
   age = bands.map(band => band.grid.age).max() else panic("no bands")
@@ -112,11 +146,51 @@ fn gather(take stopped: List<Band>, edit grown: Dish, job: Job) -> Size {
   }
 
   for band in bands {
-    band.grid.write_cells(edit grown)
     ProcessCounters.give(counters.id(band.index), band.round + 1)
   }
 
-  bands[0].goal - age
+  bands
+}
+
+// Puts the bands' cells in the dish, and returns how many of the steps are left. It works out for
+// itself which laps can be skipped, so a wrong goal can't change the chart.
+fn join(bands: [Band], edit grown: Dish, steps: Size, _pattern: Pattern) -> Size {
+  spec run = Run { start: old grown, pattern: _pattern }
+  claim if are_from(bands, run) { run.is_on_course(steps, grown, result) }
+
+  age = bands[0].grid.age
+  var repeat = bands[0].grid.repeat, rows: Size = 0
+  for band in bands {
+    invariant grown.hat == old grown.hat, rows <= grown.hat.rows
+    invariant if repeat is some(seen) { seen.to <= age }
+    invariant if are_from(bands, run) {
+      every row in 0..rows { run.has_row(age, grown, row) }
+    }
+
+    invariant if are_from(bands, run) and repeat is some(seen) {
+      every row in 0..rows { run.has_repeated(row, seen.from, seen.to) }
+    }
+
+    if band.grid.first_row != rows or band.grid.age != age { panic("a band is out of place") }
+    if band.grid.repeat != repeat { repeat = none }
+    spec before = grown
+    band.grid.write_cells(edit grown)
+    proof model.keeps_rows_below(run, age, before, grown, rows)
+    rows += band.grid.own
+  }
+
+  if rows != grown.hat.rows { panic("a band is missing") }
+  left = growth.steps_needed(steps - age, repeat)
+  proof if are_from(bands, run) {
+    prove run.leads_to(age, grown)
+    if repeat is some(seen) {
+      model.skips_periods(run, seen.from, seen.to, age, steps - age - left, grown)
+    }
+
+    model.leaves(run, steps - left, grown, left)
+  }
+
+  left
 }
 
 fn mailboxes(hat: Hat, plan: Plan) -> List<Mailbox> {
@@ -146,6 +220,8 @@ fn Tally.take_bands(edit self) -> List<Band> { replace(edit @stopped, []) }
 
 // Also posts the band's rows for the first round.
 fn Band.new(start: Dish, steps: Size, job: Job, index: Size) -> Band {
+  claim result.grid.origin == Run { start, pattern: job.pattern }
+
   (plan, rows) = (job.plan, start.hat.rows)
   (from, to) = (plan.first_row(index, rows), plan.first_row(index + 1, rows))
   band = Band { index, grid: Grid(start, job.pattern, from, to, plan.margin), goal: steps }

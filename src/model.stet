@@ -211,9 +211,27 @@ pub proof fn resumes(run: Run, age: Int, middle: Dish, steps: Int, end: Dish) {
   require Run { start: middle, pattern: run.pattern }.leads_to(steps, end)
   claim run.leads_to(age + steps, end)
 
-  rest = Run { start: middle, pattern: run.pattern }
+  leaves(run, age, middle, steps)
+}
+
+// Growing the dish for `left` more steps gives the hat as it is at the age `goal`.
+pub spec fn Run.is_on_course(self, goal: Int, grown: Dish, left: Int) -> Bool {
+  is_in_step(self, goal, Run { start: grown, pattern: @pattern }, left, 0)
+}
+
+pub proof fn leaves(run: Run, age: Int, grown: Dish, left: Int) {
+  require age >= 0, left >= 0, run.leads_to(age, grown)
+  claim run.is_on_course(age + left, grown, left)
+
+  rest = Run { start: grown, pattern: run.pattern }
   starts_there(rest)
-  stays_in_step(run, age, rest, 0, 0, steps)
+  stays_in_step(run, age, rest, 0, 0, left)
+}
+
+pub proof fn gets_closer(run: Run, goal: Int, middle: Dish, left: Int, end: Dish, last: Int) {
+  require run.is_on_course(goal, middle, left)
+  require Run { start: middle, pattern: run.pattern }.is_on_course(left, end, last)
+  claim run.is_on_course(goal, end, last)
 }
 
 pub proof fn starts_there(run: Run) {
