@@ -29,6 +29,17 @@ pub spec fn is_strand(row: [Yarn], first: Int, length: Int) -> Bool {
     }
 }
 
+// The stitch is one of more than `limit` in a row that have the same color.
+pub spec fn is_in_long_run(row: [Yarn], limit: Int, stitch: Int) -> Bool {
+  opaque
+
+  any first in 0..row.size {
+    any length in 1..=row.size {
+      is_run(row, first, length) and length > limit and distance(first, stitch, row.size) < length
+    }
+  }
+}
+
 // Returns the strands that are longer than `limit`, in the order in which they begin.
 pub fn long_strands(row: [Yarn], limit: Size) -> List<Strand> {
   // None is missed.
@@ -81,6 +92,8 @@ pub fn flags(row: [Yarn], limit: Size) -> List<Bool> {
     }
   }
 
+  claim every stitch in 0..row.size { result[stitch] == is_in_long_run(row, limit, stitch) }
+
   found = long_strands(row, limit)
   var flagged = List.filled(row.size, false)
   for done, strand in found {
@@ -99,6 +112,10 @@ pub fn flags(row: [Yarn], limit: Size) -> List<Bool> {
         is_strand(row, whole.0, whole.1) and whole.1 >= length
       }
     }
+  }
+
+  prove every stitch in 0..row.size { flagged[stitch] == is_in_long_run(row, limit, stitch) } by {
+    unfold is_in_long_run(row, limit, stitch)
   }
 
   flagged
