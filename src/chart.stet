@@ -81,13 +81,22 @@ fn add_symbols(edit text: Text, row: [Yarn], limit: Size) {
 
 // Lists the long strands in knitting order, with a line for each row that has any.
 pub fn Chart.strand_list(self, limit: Size) -> Text {
+  spec total = printout.strand_count(@rows, limit, @rows.size)
+  claim result == printout.summary(total, limit) + printout.list(@rows, limit, @rows.size)
+
   var lines = "", count = 0
   for index, row in @rows {
+    invariant lines == printout.list(@rows, limit, index)
+    invariant count == printout.strand_count(@rows, limit, index)
+    invariant if count == 0 { lines.is_empty() }
+
     found = strands.long_strands(row, limit)
     if found.is_empty() { continue }
 
     count += found.size
-    lines.add("Row {index + 1}: {found.map(strand => describe(strand, row)).join("; ")}\n")
+    entries = found.map(strand => describe(strand, row))
+    prove entries == found.map(strand => printout.entry(strand, row))
+    lines.add("Row {index + 1}: {entries.join("; ")}\n")
   }
 
   too_long = "longer than {limit.with_noun("stitch", "stitches")}"
@@ -98,6 +107,11 @@ pub fn Chart.strand_list(self, limit: Size) -> Text {
 }
 
 fn describe(strand: Strand, row: [Yarn]) -> Text {
+  require strand.first < row.size, 1 <= strand.length <= row.size
+  claim if strands.is_strand(row, strand.first, strand.length) {
+    result == printout.entry(strand, row)
+  }
+
   carried = if row[strand.first] is :main { Yarn.contrast } else { Yarn.main }
   end = strand.first + strand.length
   (last, remark) = if strand.length == row.size {

@@ -1,6 +1,7 @@
 // What has to be printed, in a knitter's terms. Only claims use it.
+import ./dish { wrapped }
 import ./pattern { Yarn }
-import ./strands { is_in_long_run }
+import ./strands { Strand, is_in_long_run, long_strands }
 
 // The chart's lines, from the top row down to the one at index `lowest`.
 pub spec fn lines_from(rows: [List<Yarn>], limit: Int, lowest: Int) -> [u8] {
@@ -44,4 +45,66 @@ pub proof fn reads_back(row: [Yarn], limit: Int, stitch: Int) {
   claim (symbol is '.' | '-') == (row[stitch] is :main)
   claim (symbol is '#' | '@') == (row[stitch] is :contrast)
   claim (symbol is '-' | '@') == is_in_long_run(row, limit, stitch)
+}
+
+// The line above the list.
+pub spec fn summary(count: Int, limit: Int) -> [u8] {
+  too_long = " longer than "
+    + decimal_with_commas(limit)
+    + if limit == 1 { " stitch." } else { " stitches." }
+  if count == 0 { return "No strand is" + too_long + "\n" }
+
+  decimal_with_commas(count)
+    + (if count == 1 { " strand is" } else { " strands are" })
+    + too_long
+    + " Catch the yarn that's named as you knit these stitches.\n"
+}
+
+// The long strands in the first `end` rows.
+pub spec fn strand_count(rows: [List<Yarn>], limit: Size, end: Int) -> Int {
+  require end <= rows.size
+  claim result >= 0
+
+  if end <= 0 {
+    0
+  } else {
+    strand_count(rows, limit, end - 1) + long_strands(rows[end - 1], limit).size
+  }
+}
+
+// The list for the first `end` rows, which has a line for each one that has long strands.
+pub spec fn list(rows: [List<Yarn>], limit: Size, end: Int) -> [u8] {
+  require end <= rows.size
+
+  if end <= 0 { return [] }
+  (earlier, row) = (list(rows, limit, end - 1), rows[end - 1])
+  entries = long_strands(row, limit).map(strand => entry(strand, row))
+  if entries.is_empty() { return earlier }
+  earlier + "Row " + signed_decimal(end) + ": " + entries.join("; ") + "\n"
+}
+
+// Names the yarn that isn't being knitted, the first and last stitches that it passes behind, and
+// how many those are.
+pub spec fn entry(strand: Strand, row: [Yarn]) -> [u8] {
+  opaque
+
+  carried = if row.get(strand.first) == Yarn.contrast { "main" } else { "contrast" }
+  last = wrapped(strand.first + strand.length - 1, max(row.size, 1))
+  remark = if strand.length == row.size {
+    ", all the way around"
+  } else if last < strand.first {
+    ", across the join"
+  } else {
+    ""
+  }
+
+  carried
+    + " "
+    + signed_decimal(strand.first + 1)
+    + "-"
+    + signed_decimal(last + 1)
+    + " ("
+    + signed_decimal(strand.length)
+    + remark
+    + ")"
 }

@@ -42,6 +42,9 @@ pub spec fn is_in_long_run(row: [Yarn], limit: Int, stitch: Int) -> Bool {
 
 // Returns the strands that are longer than `limit`, in the order in which they begin.
 pub fn long_strands(row: [Yarn], limit: Size) -> List<Strand> {
+  claim never panics
+  claim terminates
+
   // None is missed.
   claim every first in 0..row.size {
     every length in 1..=row.size {
