@@ -66,6 +66,8 @@ pub data Job { pattern: Pattern, plan: Plan, lap: Count = steps_in_lap }
 pub fn grow(take start: Dish, steps: Size, job: Job) -> Dish {
   require job.plan.fits(start.hat.rows)
 
+  claim result.hat == old start.hat
+
   // It grows exactly what the plain version does, on any plan and with any timing.
   claim if is_mail_unmixed() { result == plain.grow(old start, job.pattern, steps) }
 
@@ -108,7 +110,7 @@ pub fn grow(take start: Dish, steps: Size, job: Job) -> Dish {
 
 // What the proof has to take on trust, as it can't see inside a lock: the bands that come back
 // began as this dish, and got no rows from any other. Each call makes its own boxes and bands.
-spec fn is_mail_unmixed() -> Bool {
+pub spec fn is_mail_unmixed() -> Bool {
   every grow_together(start, _, job) returned bands {
     are_from(bands, Run { start, pattern: job.pattern })
   }

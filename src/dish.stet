@@ -17,6 +17,8 @@ const stitches_per_drop = 120
 
 // Returns the starting pattern, which is square drops of dye at places that the seed chooses.
 pub fn seeded(hat: Hat, seed: u64) -> Dish {
+  claim result.hat == hat
+
   var rng = random.new(seed), cells = List.filled(hat.stitches * hat.rows, bare)
   for _ in 0..cells.size.ceil_div(stitches_per_drop) {
     first_stitch = rng.below(hat.stitches)

@@ -6,6 +6,7 @@ import ./bands { Job }
 import ./chart { Chart }
 import ./dish { Count, Hat }
 import ./pattern { Pattern }
+import ./plain
 import ./plan
 
 // Grows a two-color knitting chart that wraps around a hat without a seam.
@@ -22,17 +23,16 @@ data Options {
 Options is cli.Cli { stitches as "STITCHES", rows as "ROWS", pattern as "PATTERN" }
 
 fn main() -> u8 {
+  // A run that succeeds has printed the plain version's chart for its command line, and no more.
+  claim if result == 0 and bands.is_mail_unmixed() {
+    any cli.read<Options>(_, _, _, _, _) returned options {
+      io.printed() == page(options, plain_chart(options))
+    }
+  }
+
   options = cli.read<Options>("hatchart") catch e { return cli.report(e) }
-  hat = Hat { stitches: options.stitches, rows: options.rows }
-  start = dish.seeded(hat, options.seed).shifted(options.shift)
-  job = Job { pattern: options.pattern, plan: plan.quickest(hat, options.steps, cores.count()) }
-  knitted = Chart(bands.grow(start, options.steps, job), options.pattern)
-  io.with_stdout(add => {
-    add("{heading(options)}\n")
-    add(knitted.text(options.limit))
-    add("\n")
-    add(knitted.strand_list(options.limit))
-  }) catch e {
+  knitted = grow_chart(options)
+  print_page(options, knitted) catch e {
     return io.report(1, "hatchart: the chart is incomplete: {e}")
   }
 
@@ -41,6 +41,37 @@ fn main() -> u8 {
   }
 
   0
+}
+
+fn grow_chart(options: Options) -> Chart {
+  claim if bands.is_mail_unmixed() { result == plain_chart(options) }
+  claim result.stitches == options.stitches, result.rows.size == options.rows
+
+  hat = Hat { stitches: options.stitches, rows: options.rows }
+  start = dish.seeded(hat, options.seed).shifted(options.shift)
+  job = Job { pattern: options.pattern, plan: plan.quickest(hat, options.steps, cores.count()) }
+  Chart(bands.grow(start, options.steps, job), options.pattern)
+}
+
+fn print_page(options: Options, knitted: Chart) {
+  claim if succeeds { io.printed() == page(options, knitted) }
+
+  io.with_stdout(add => {
+    add("{heading(options)}\n")
+    add(knitted.text(options.limit))
+    add("\n")
+    add(knitted.strand_list(options.limit))
+  })
+}
+
+// Only claims call this.
+fn plain_chart(options: Options) -> Chart {
+  start = dish.seeded(Hat { stitches: options.stitches, rows: options.rows }, options.seed)
+  Chart(plain.grow(start.shifted(options.shift), options.pattern, options.steps), options.pattern)
+}
+
+spec fn page(options: Options, knitted: Chart) -> [u8] {
+  heading(options) + "\n" + knitted.text(options.limit) + "\n" + knitted.strand_list(options.limit)
 }
 
 // The command that grows this chart again.
