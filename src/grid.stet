@@ -172,13 +172,11 @@ fn Grid.read_ring(self, row: Size, edit cells: [Cell]) {
 
   first = (-@age).floor_mod(@layout.stitches)
   (food, dye) = (@layout.stride * row, @layout.stride * row + @layout.dye)
-  for stitch, edit cell in cells {
-    invariant every done in 0..stitch {
-      model.levels_of(cells[done]) == @layout.cell(@levels, row, turned(done, first, cells.size))
-    }
-
-    place = turned(stitch, first, @layout.stitches)
-    cell = Cell { food: @levels[food + place], dye: @levels[dye + place] }
+  join = cells.size - first
+  pair_up(@levels[food + first..], @levels[dye + first..], edit cells[..join])
+  pair_up(@levels[food..], @levels[dye..], edit cells[join..])
+  prove every stitch in 0..cells.size {
+    model.levels_of(cells[stitch]) == @layout.cell(@levels, row, turned(stitch, first, cells.size))
   }
 
   proof if @origin is some(run) {
@@ -186,8 +184,15 @@ fn Grid.read_ring(self, row: Size, edit cells: [Cell]) {
   }
 }
 
+fn pair_up(food: [u16], dye: [u16], edit cells: [Cell]) {
+  require cells.size <= food.size, cells.size <= dye.size
+  claim every at in 0..cells.size { cells[at] == Cell { food: food[at], dye: dye[at] } }
+
+  for at in 0..cells.size { cells[at] = Cell { food: food[at], dye: dye[at] } }
+}
+
 // Where a stitch is in a ring that has stitch 1 at `first`.
-fn turned(stitch: Size, first: Size, stitches: Size) -> Int {
+spec fn turned(stitch: Int, first: Int, stitches: Int) -> Int {
   if stitch < stitches - first { stitch + first } else { stitch + first - stitches }
 }
 
