@@ -30,6 +30,9 @@ fn main() -> u8 {
     }
   }
 
+  // Only a wrong command line or lost output makes it exit with another code.
+  claim result == 0 or cli.read<Options> failed _ or print_page failed _
+
   options = cli.read<Options>("hatchart") catch e { return cli.report(e) }
   knitted = grow_chart(options)
   print_page(options, knitted) catch e {
