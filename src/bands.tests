@@ -1,4 +1,4 @@
-// Bands have to grow just what one core does, which growth.tests compares with the plain version.
+// The proof of `grow` leaves out the mail, and doesn't say that the bands finish or skip any laps.
 import sim
 import ./dish { Cell }
 import ./samples { flickering_dish, noisy_dish }
@@ -48,6 +48,27 @@ test "bands grow what one core does, in any order and wherever they give up" (
   expect growth.grow(grown, pattern, left) == growth.grow(start, pattern, steps)
 }
 
+test "bands grow what the plain version does, with every real margin and a real lap" (
+  stitches: Few,
+  spare_rows: Few,
+  more_bands: Few,
+  steps: Steps,
+  turns: u8,
+  pattern: Pattern,
+  seed: u64,
+) {
+  set_time_limit(120s)
+  job = Job { pattern, plan: Plan { bands: 1 + more_bands, margin: sim.one_of(plan.margins) } }
+  start = noisy_dish(Hat { stitches, rows: fewest_rows(job.plan) + spare_rows - 1 }, seed)
+
+  // The bands get near the end of a lap together, and then go in any order until they give up.
+  goal = steps_in_lap + steps
+  rounds = (steps_in_lap - 12) / job.plan.margin
+  (grown, left) = grow_in_turns(start, goal, job, fair_turns(job, rounds) + any_turns(turns))
+  expect goal - left >= rounds * job.plan.margin
+  expect grown == plain.grow(start, pattern, goal - left)
+}
+
 test "bands swap their rows whole, wherever the join falls in a vector" {
   job = Job { pattern: :mazes, plan: Plan { bands: 2, margin: 2 } }
   start = noisy_dish(Hat { stitches: each(1, 2, 30, 31, 32, 33, 64, 223), rows: 4 }, 7)
@@ -69,6 +90,17 @@ test "bands skip laps once they've all settled, and keep a flickering pattern in
     == (growth.grow(flickering_dish(), :mazes, steps), 0)
 }
 
+test "bands skip real laps, with every real margin" {
+  job = Job { pattern: :mazes, plan: Plan { bands: 3, margin: each(plan.margins) } }
+  start = dish.seeded(Hat { stitches: 2, rows: fewest_rows(job.plan) }, 1)
+  settled = plain.grow(start, :mazes, 12 * steps_in_lap + 7)
+  expect plain.grow(settled, :mazes, steps_in_lap) == settled
+  expect settled.cells.any(cell => cell.dye > 10_000)
+
+  turns = fair_turns(job, 16 * steps_in_lap / job.plan.margin)
+  expect grow_in_turns(start, (steps_in_lap << 40) + 7, job, turns) == (settled, 0)
+}
+
 test "bands agree on when to stop, even if some are laps ahead" (margin: Few, steps: Steps) {
   job = Job { pattern: :spots, plan: Plan { bands: 5, margin }, lap: 2 }
   hat = Hat { stitches: 1, rows: fewest_rows(job.plan) }
@@ -83,4 +115,14 @@ test "cores that run at once grow what one does, however soon they give up" {
   start = noisy_dish(Hat { stitches: 3, rows: fewest_rows(job.plan) }, 7)
   steps = each(0, 5, 40)
   expect simulate(only: [], () => grow(start, steps, job)) == growth.grow(start, :mazes, steps)
+}
+
+test "cores that run at once grow what the plain version does, on a real margin and lap" {
+  set_time_limit(120s)
+  cut = Plan { bands: 3, margin: 12, patience: each(0, 300), good_run: 24 }
+  job = Job { pattern: :spots, plan: cut }
+  start = noisy_dish(Hat { stitches: 2, rows: fewest_rows(cut) }, 7)
+  steps = 2 * steps_in_lap + 5
+  expected = plain.grow(start, :spots, steps)
+  expect simulate(only: [], () => grow(start, steps, job)) == expected
 }

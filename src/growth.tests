@@ -35,6 +35,13 @@ test "matches the plain version after drifting all the way around the hat" {
   expect grow(start, pattern, 80) == plain.grow(start, pattern, 80)
 }
 
+test "matches the plain version on a whole hat" {
+  set_time_limit(120s)
+  start = dish.seeded(Hat { stitches: 120, rows: 60 }, 1)
+  pattern = each(Pattern.all)
+  expect grow(start, pattern, 25, lap: 10) == plain.grow(start, pattern, 25)
+}
+
 test "matches the plain version at the highest and lowest levels" {
   cell = Cell { food: each(0, 1, 65_535), dye: each(0, 1, 46_341, 65_535) }
   start = Dish { hat: Hat { stitches: 2, rows: 2 }, cells: List.filled(4, cell) }

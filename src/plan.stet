@@ -6,8 +6,8 @@ import ./strips { lanes }
 const nanos_per_vector = 4    // to step 32 stitches once
 const nanos_per_round = 1500  // to post rows, and hear of the neighbors'
 const nanos_per_poll = 5
-const nanos_to_start = 1_000_000      // to start the threads, or to wake one up
-const margins = [12, 10, 8, 6, 4, 2]  // Each divides a lap, so that no round is cut short.
+const nanos_to_start = 1_000_000          // to start the threads, or to wake one up
+pub const margins = [12, 10, 8, 6, 4, 2]  // Each divides a lap, so that no round is cut short.
 
 pub const most_bands = 256  // Stet starts no more cores than this.
 pub type Bands = Int where 1 <= it <= most_bands
