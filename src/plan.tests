@@ -1,11 +1,10 @@
-type Cores = Int where 1 <= it <= 16
 type Side = Int where 1 <= it <= 3000
 
 test "the bands cover the hat, and each can fill its neighbors' margins" (
   stitches: Side,
   rows: Side,
   steps: Size,
-  cores: Cores,
+  cores: Bands,
 ) {
   plan = quickest(Hat { stitches, rows }, steps, cores)
   expect plan.bands <= cores
