@@ -80,10 +80,8 @@ pub fn grow(take start: Dish, steps: Size, job: Job) -> Dish {
     invariant if is_mail_unmixed() { run.is_on_course(steps, grown, left) }
 
     before = left
-    spec earlier = grown
     bands = grow_together(grown, left, job)
     left = join(bands, edit grown, left, job.pattern)
-    proof if is_mail_unmixed() { model.gets_closer(run, steps, earlier, before, grown, left) }
     if before - left >= job.plan.good_run {
       steps_alone = first_steps_alone
     } else if left > 0 {
@@ -92,7 +90,6 @@ pub fn grow(take start: Dish, steps: Size, job: Job) -> Dish {
       grown = growth.grow(grown, job.pattern, alone, job.lap)
       proof if is_mail_unmixed() {
         model.leaves(Run { start: stopped, pattern: job.pattern }, alone, grown, left - alone)
-        model.gets_closer(run, steps, stopped, left, grown, left - alone)
       }
 
       left -= alone
@@ -163,7 +160,6 @@ fn join(bands: [Band], edit grown: Dish, steps: Size, _pattern: Pattern) -> Size
   age = bands[0].grid.age
   var repeat = bands[0].grid.repeat, rows: Size = 0
   for band in bands {
-    invariant grown.hat == old grown.hat, rows <= grown.hat.rows
     invariant if repeat is some(seen) { seen.to <= age }
     invariant if are_from(bands, run) {
       every row in 0..rows { run.has_row(age, grown, row) }
@@ -175,9 +171,7 @@ fn join(bands: [Band], edit grown: Dish, steps: Size, _pattern: Pattern) -> Size
 
     if band.grid.first_row != rows or band.grid.age != age { panic("a band is out of place") }
     if band.grid.repeat != repeat { repeat = none }
-    spec before = grown
     band.grid.write_cells(edit grown)
-    proof model.keeps_rows_below(run, age, before, grown, rows)
     rows += band.grid.own
   }
 

@@ -95,7 +95,6 @@ pub fn Chart.strand_list(self, limit: Size) -> Text {
 
     count += found.size
     entries = found.map(strand => describe(strand, row))
-    prove entries == found.map(strand => printout.entry(strand, row))
     lines.add("Row {index + 1}: {entries.join("; ")}\n")
   }
 

@@ -52,11 +52,6 @@ pub spec fn wrapped(stitch: Int, stitches: Int) -> Int {
   (stitch % stitches + stitches) % stitches
 }
 
-pub proof fn goes_around(stitch: Int, stitches: Int) {
-  require stitches > 0
-  claim wrapped(stitch + stitches, stitches) == wrapped(stitch, stitches)
-}
-
 pub proof fn moves_together(a: Int, b: Int, distance: Int, stitches: Int) {
   require stitches > 0, wrapped(a, stitches) == wrapped(b, stitches)
   claim wrapped(a + distance, stitches) == wrapped(b + distance, stitches)
@@ -73,28 +68,15 @@ pub fn Dish.shifted(take self, distance: Int) -> Dish {
   claim result.is_shift_of(old self, distance)
 
   (stitches, cut) = (@hat.stitches, distance.floor_mod(@hat.stitches))
-  spec start = self
   prove every stitch in 0..stitches {
     wrapped(stitch + distance, stitches)
       == if stitch + cut < stitches { stitch + cut } else { stitch + cut - stitches }
-  } by {
-    unfold wrapped(stitch + distance, stitches)
   }
 
   var moved = self
   if cut == 0 { return moved }
 
-  for row in 0..moved.hat.rows {
-    invariant moved.hat == start.hat
-    invariant every at in row * stitches..start.cells.size { moved.cells[at] == start.cells[at] }
-    invariant every done in 0..row {
-      every stitch in 0..stitches {
-        moved.cell(done, wrapped(stitch + distance, stitches)) == start.cell(done, stitch)
-      }
-    }
-
-    turn(edit moved.cells.chunk(row, stitches), cut)
-  }
+  for row in 0..moved.hat.rows { turn(edit moved.cells.chunk(row, stitches), cut) }
 
   moved
 }

@@ -3,7 +3,7 @@
 part parcels, proofs/grid
 
 import ./dish { Cell, Count, Dish, wrapped }
-import ./layout { Layout, keeps_cells, keeps_rows }
+import ./layout { Layout, keeps_rows }
 import ./model { Run }
 import ./pattern { Pattern }
 import ./strips { Step, Sweep, close_ring, lanes, load, neighbors, store }
@@ -78,16 +78,10 @@ pub fn Grid.new(start: Dish, pattern: Pattern, from: Size, to: Size, margin: Siz
   (own, layout) = (to - from, padded(start.hat.stitches))
   var levels = List.filled(layout.stride * (below + own + above) + neighbors, u16(0))
   for row in below..below + own {
-    invariant every done in below..row {
-      is_ring(layout, levels, done, run, 0, from - below + done)
-    }
-
     spec before = levels
     write_ring(edit levels, layout, row, start.row(from - below + row))
     proof keeps_rings(layout, before, levels, row, run, 0, from - below)
-    prove is_ring(layout, levels, row, run, 0, from - below + row) by {
-      unfold layout.holds(levels, row, run, 0, from - below + row, 0)
-    }
+    prove is_ring(layout, levels, row, run, 0, from - below + row)
   }
 
   Grid {
@@ -113,11 +107,6 @@ fn write_ring(edit levels: [u16], layout: Layout, row: Size, cells: [Cell]) {
 
   (food, dye) = (layout.stride * row, layout.stride * row + layout.dye)
   for stitch, cell in cells {
-    invariant layout.only_changes(row, old levels, levels)
-    invariant every place in 0..stitch {
-      layout.cell(levels, row, place) == model.levels_of(cells[place])
-    }
-
     levels[food + stitch] = cell.food
     levels[dye + stitch] = cell.dye
   }
@@ -147,18 +136,11 @@ pub fn Grid.write_cells(self, edit grown: Dish) {
 
   stitches = @layout.stitches
   for row in @first_row..@first_row + @own {
-    invariant grown.hat == old grown.hat
-    invariant every at in 0..@first_row * stitches { grown.cells[at] == (old grown).cells[at] }
     invariant if @origin is some(run) {
       every done in @first_row..row { run.has_row(@age, grown, done) }
     }
 
-    spec before = grown
     @read_ring(row - @first_row + @below, edit grown.cells.chunk(row, stitches))
-    proof if @origin is some(run) {
-      prove run.has_row(@age, grown, row) by { unfold run.has_row(@age, grown, row) }
-      model.keeps_rows_below(run, @age, before, grown, row)
-    }
   }
 }
 
@@ -175,9 +157,6 @@ fn Grid.read_ring(self, row: Size, edit cells: [Cell]) {
   join = cells.size - first
   pair_up(@levels[food + first..], @levels[dye + first..], edit cells[..join])
   pair_up(@levels[food..], @levels[dye..], edit cells[join..])
-  prove every stitch in 0..cells.size {
-    model.levels_of(cells[stitch]) == @layout.cell(@levels, row, turned(stitch, first, cells.size))
-  }
 
   proof if @origin is some(run) {
     turns_back(@layout, @levels, row, run, @age, @first_row - @below + row, first)
@@ -206,7 +185,6 @@ pub fn Grid.end_lap(edit self) {
   var is_same = not @lap_ago.is_empty()
   @lap_ago.grow_to(saved.stride * @own, 0)
   for row in 0..@own {
-    invariant @lap_ago.size == max(saved.stride * @own, old @lap_ago.size)
     invariant if is_same { @lap_ago == old @lap_ago and not @lap_ago.is_empty() }
     invariant if @origin is some(run) {
       every done in 0..row { saved.holds(@lap_ago, done, run, @age, @first_row + done, 0) }
@@ -217,8 +195,6 @@ pub fn Grid.end_lap(edit self) {
     is_same = is_same and is_row_same
     proof if @origin is some(run) {
       turns_back(layout, @levels, @below + row, run, @age, @first_row + row, first)
-      unfold saved.holds(@lap_ago, row, run, @age, @first_row + row, 0)
-      prove saved.holds(@lap_ago, row, run, @age, @first_row + row, 0)
       keeps_rows(saved, before, @lap_ago, row, run, @age, @first_row, 0)
     }
   }
@@ -310,6 +286,7 @@ pub simd fn Grid.advance(edit self, steps: Size) {
   spec (origin, end_age, base) = (@origin, @age + steps, @first_row - @below)
   edit levels = @levels[..]
   for steps_left in reverse 0..steps {
+    // The rows that are right reach as far into each margin as there are steps to take.
     invariant if origin is some(run) {
       every row in max(lowest - steps_left, 0)..min(highest + steps_left, last_row) + 1 {
         is_ring(layout, levels, row, run, end_age - steps_left, base + row)

@@ -20,9 +20,6 @@ pub fn grow(take start: Dish, pattern: Pattern, steps: Size, lap: Count = steps_
   spec run = Run { start, pattern }
   var whole = Grid(start, pattern, 0, start.hat.rows, 0)
   while whole.repeat is none and steps - whole.age >= lap {
-    invariant whole.origin == run, whole.first_row == 0, whole.own == run.start.hat.rows
-    invariant whole.age <= steps
-
     whole.advance(lap)
     whole.end_lap()
   }

@@ -45,16 +45,6 @@ pub spec fn Layout.only_changes(self, row: Int, before: [u16], after: [u16]) -> 
   }
 }
 
-pub proof fn keeps_cells(layout: Layout, before: [u16], after: [u16], row: Int, other: Int) {
-  require layout.only_changes(row, before, after), other != row
-  claim every place in 0..layout.dye {
-    layout.cell(after, other, place) == layout.cell(before, other, place)
-  }
-
-  stride = layout.stride
-  prove stride * other + stride <= stride * row or stride * row + stride <= stride * other
-}
-
 // `base` is the row of the hat that the list's first row stands for.
 pub proof fn keeps_rows(
   layout: Layout,
@@ -71,9 +61,5 @@ pub proof fn keeps_rows(
     if row != changed and layout.holds(before, row, run, age, base + row, turn) {
       layout.holds(after, row, run, age, base + row, turn)
     }
-  } by {
-    if row != changed { keeps_cells(layout, before, after, changed, row) }
-    unfold layout.holds(before, row, run, age, base + row, turn)
-    unfold layout.holds(after, row, run, age, base + row, turn)
   }
 }

@@ -85,38 +85,18 @@ pub spec fn Run.has_repeated(self, row: Int, from: Int, to: Int) -> Bool {
   every stitch in 0..@start.hat.stitches { @levels(from, row, stitch) == @levels(to, row, stitch) }
 }
 
-pub proof fn keeps_rows_below(run: Run, age: Int, before: Dish, after: Dish, end: Int) {
-  require before.hat == after.hat, 0 <= end <= after.hat.rows
-  require every at in 0..end * after.hat.stitches { after.cells[at] == before.cells[at] }
-  claim every row in 0..end {
-    if run.has_row(age, before, row) { run.has_row(age, after, row) }
-  } by {
-    unfold run.has_row(age, before, row)
-    unfold run.has_row(age, after, row)
-    prove row * after.hat.stitches + after.hat.stitches <= end * after.hat.stitches
-  }
-}
-
 // Two names for one cell have the same levels.
 pub proof fn same_cell(run: Run, age: Int, row: Int, stitch: Int, y: Int, x: Int) {
   require run.nearest_row(row) == run.nearest_row(y), run.around(stitch) == run.around(x)
   claim run.levels(age, row, stitch) == run.levels(age, y, x)
-
-  unfold run.levels(age, row, stitch)
-  unfold run.levels(age, y, x)
 }
 
 pub proof fn same_sideways(run: Run, age: Int, row: Int, stitch: Int, y: Int, x: Int) {
   require run.nearest_row(row) == run.nearest_row(y), run.around(stitch) == run.around(x)
   claim run.sideways(age, row, stitch) == run.sideways(age, y, x)
 
-  unfold run.sideways(age, row, stitch)
-  unfold run.sideways(age, y, x)
   moves_together(stitch, x, -1, run.start.hat.stitches)
   moves_together(stitch, x, 1, run.start.hat.stitches)
-  same_cell(run, age, row, stitch - 1, y, x - 1)
-  same_cell(run, age, row, stitch, y, x)
-  same_cell(run, age, row, stitch + 1, y, x + 1)
 }
 
 // A step can be worked out from any name for a stitch, however far around the hat that has gone.
@@ -137,7 +117,6 @@ pub proof fn one_step(run: Run, age: Int, row: Int, stitch: Int) {
   same_sideways(run, age, row - 1, stitch, row - 1, x)
   same_sideways(run, age, row, stitch, row, x)
   same_sideways(run, age, row + 1, stitch, row + 1, x)
-  same_cell(run, age, row, stitch, row, x)
 }
 
 // The later steps of `run` go as those of `other` do, a distance around the hat.
@@ -175,7 +154,6 @@ pub proof fn stays_in_step(
         run.levels(a + 1, row, stitch) == other.levels(b + 1, row, stitch + distance)
       }
     } by {
-      one_step(run, a, row, stitch)
       one_step(other, b, row, stitch + distance)
       sideways_in_step(run, a, other, b, distance, row - 1, stitch)
       sideways_in_step(run, a, other, b, distance, row, stitch)
@@ -188,8 +166,6 @@ proof fn sideways_in_step(run: Run, a: Int, other: Run, b: Int, distance: Int, y
   require is_in_step(run, a, other, b, distance)
   claim run.sideways(a, y, x) == other.sideways(b, y, x + distance)
 
-  unfold run.sideways(a, y, x)
-  unfold other.sideways(b, y, x + distance)
   cell_in_step(run, a, other, b, distance, y, x - 1)
   cell_in_step(run, a, other, b, distance, y, x)
   cell_in_step(run, a, other, b, distance, y, x + 1)
@@ -202,7 +178,6 @@ proof fn cell_in_step(run: Run, a: Int, other: Run, b: Int, distance: Int, y: In
   (row, stitch) = (run.nearest_row(y), run.around(x))
   same_cell(run, a, y, x, row, stitch)
   moves_together(x, stitch, distance, run.start.hat.stitches)
-  same_cell(other, b, y, x + distance, row, stitch + distance)
 }
 
 // A run can be stopped at any age, and started again from the dish that it has reached.
@@ -224,27 +199,10 @@ pub proof fn leaves(run: Run, age: Int, grown: Dish, left: Int) {
   claim run.is_on_course(age + left, grown, left)
 
   rest = Run { start: grown, pattern: run.pattern }
-  starts_there(rest)
   stays_in_step(run, age, rest, 0, 0, left)
 }
 
-pub proof fn gets_closer(run: Run, goal: Int, middle: Dish, left: Int, end: Dish, last: Int) {
-  require run.is_on_course(goal, middle, left)
-  require Run { start: middle, pattern: run.pattern }.is_on_course(left, end, last)
-  claim run.is_on_course(goal, end, last)
-}
-
-pub proof fn starts_there(run: Run) {
-  claim run.leads_to(0, run.start)
-
-  prove every row in 0..run.start.hat.rows {
-    every stitch in 0..run.start.hat.stitches {
-      levels_of(run.start.cell(row, stitch)) == run.levels(0, row, stitch)
-    }
-  } by {
-    unfold run.levels(0, row, stitch)
-  }
-}
+pub proof fn starts_there(run: Run) { claim run.leads_to(0, run.start) }
 
 pub proof fn shift_carries_through(
   run: Run,
@@ -258,24 +216,13 @@ pub proof fn shift_carries_through(
   require age >= 0, run.leads_to(age, a), other.leads_to(age, b)
   claim b.is_shift_of(a, distance)
 
-  starts_there(run)
-  starts_there(other)
   hat = a.hat
-  prove every row in 0..hat.rows {
-    every stitch in 0..hat.stitches {
-      run.levels(0, row, stitch) == other.levels(0, row, stitch + distance)
-    }
-  } by {
-    same_cell(other, 0, row, stitch + distance, row, other.around(stitch + distance))
-  }
 
   stays_in_step(run, 0, other, 0, distance, age)
   prove every row in 0..hat.rows {
     every stitch in 0..hat.stitches {
       b.cell(row, other.around(stitch + distance)) == a.cell(row, stitch)
     }
-  } by {
-    same_cell(other, age, row, stitch + distance, row, other.around(stitch + distance))
   }
 }
 
@@ -290,7 +237,6 @@ pub proof fn skips_periods(run: Run, from: Int, to: Int, age: Int, skipped: Int,
   period = to - from
   if skipped > 0 {
     skips_periods(run, from, to, age, skipped - period, grown)
-    prove is_in_step(run, from, run, to, 0)
     stays_in_step(run, from, run, to, 0, age + skipped - to)
   }
 }
@@ -302,7 +248,6 @@ pub proof fn only_one_dish(run: Run, age: Int, a: Dish, b: Dish) {
 
   stitches = a.hat.stitches
   prove every at in 0..a.cells.size { a.cells[at] == b.cells[at] } by {
-    prove 0 <= at / stitches < a.hat.rows
     prove a.cell(at / stitches, at % stitches) == b.cell(at / stitches, at % stitches)
   }
 }

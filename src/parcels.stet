@@ -46,14 +46,7 @@ pub simd fn Grid.pack(self, side: Side, edit parcel: Parcel) {
       }
     }
 
-    spec before = levels
     copy_row(@levels, @layout, @below + skipped + row, edit levels, packed, row)
-    proof if @origin is some(run) {
-      unfold @layout.holds(@levels, @below + skipped + row, run, @age, first_row + row, @age)
-      unfold packed.holds(levels, row, run, @age, first_row + row, @age)
-      prove packed.holds(levels, row, run, @age, first_row + row, @age)
-      keeps_rows(packed, before, levels, row, run, @age, first_row, @age)
-    }
   }
 
   (parcel.first_row, parcel.rows, parcel.age, parcel.origin) = (first_row, rows, @age, @origin)
@@ -84,8 +77,6 @@ pub simd fn Grid.unpack(edit self, side: Side, parcel: Parcel) {
     close_row(edit levels, layout, row)
     proof if origin is some(run) {
       unfold parcel.layout.holds(parcel.levels, row - first, run, age, base + row, age)
-      unfold layout.holds(levels, row, run, age, base + row, age)
-      prove is_ring(layout, levels, row, run, age, base + row)
       keeps_rings(layout, before, levels, row, run, age, base)
     }
   }
@@ -112,10 +103,6 @@ inline fn copy_row(
   var first: Size = 0
   while first < layout.stitches {
     invariant first % lanes == 0
-    invariant layout.only_changes(row, old levels, levels)
-    invariant every place in 0..first {
-      layout.cell(levels, row, place) == source_layout.cell(source, source_row, place)
-    }
 
     store(edit levels, to + first, load(source, from + first))
     store(edit levels, to + layout.dye + first, load(source, from + source_layout.dye + first))

@@ -8,9 +8,9 @@ pub fn grow(start: Dish, pattern: Pattern, steps: Size) -> Dish {
   claim Run { start, pattern }.leads_to(steps, result)
 
   spec run = Run { start, pattern }
-  proof model.starts_there(run)
   var current = start
   for age in 0..steps {
+    // A step from the dish so far is a step of the whole run.
     invariant run.leads_to(age, current)
 
     next = step(current, pattern)

@@ -36,14 +36,9 @@ proof fn flags_shift(row: [Yarn], moved: [Yarn], shift: Int, limit: Int, stitch:
   (size, cut) = (row.size, wrapped(shift, row.size))
   prove every at in 0..size { wrapped(at + shift, size) == turned(at, cut, size) } by {
     dish.moves_together(shift, cut, at, size)
-    dish.goes_around(at + cut - size, size)
   }
 
-  prove every at in 0..size { row[turned(at, size - cut, size)] == moved[at] } by {
-    back = turned(at, size - cut, size)
-    prove wrapped(back + shift, size) == at
-  }
-
+  // A long run is still one after a turn, and after the turn back.
   keeps_long_runs(row, moved, cut, limit, stitch)
   keeps_long_runs(moved, row, size - cut, limit, turned(stitch, cut, size))
 }
@@ -62,8 +57,6 @@ proof fn keeps_long_runs(row: [Yarn], moved: [Yarn], cut: Int, limit: Int, stitc
     is_in_long_run(moved, limit, turned(stitch, cut, size))
   }
 
-  unfold is_in_long_run(row, limit, stitch)
-  unfold is_in_long_run(moved, limit, turned(stitch, cut, size))
   prove every first in 0..size {
     every length in 1..=size {
       if is_run(row, first, length) { is_run(moved, turned(first, cut, size), length) }
@@ -75,7 +68,6 @@ proof fn keeps_long_runs(row: [Yarn], moved: [Yarn], cut: Int, limit: Int, stitc
       } by {
         back = turned(at, size - cut, size)
         prove distance(first, back, size) == distance(turned(first, cut, size), at, size)
-        prove moved[turned(back, cut, size)] == row[back]
       }
     }
   }

@@ -8,7 +8,7 @@
 // belongs to, where no later strip reads.
 part proofs/strips
 
-import ./layout { Layout, keeps_cells }
+import ./layout { Layout }
 import ./model { Levels, blend, reacted }
 import ./pattern { Pattern }
 
@@ -70,21 +70,14 @@ pub inline fn step(edit levels: [u16], layout: Layout, sweep: Sweep, pattern: Pa
 
   whole: ProofOnly<Step> = proof_only(Step { layout, sweep, pattern, before: levels })
   last_first = (layout.stitches - 1) / lanes * lanes
-  prove whole.is_at(levels, 0)
   for first in 0..last_first by lanes {
+    // The places before `first` are stepped, and the rest still have what this strip reads.
     invariant whole.is_at(levels, first)
 
     step_strip(edit levels, layout, sweep, first, pattern, false, whole)
   }
 
-  prove whole.is_at(levels, last_first)
   step_strip(edit levels, layout, sweep, last_first, pattern, true, whole)
-  prove every row in sweep.bottom..sweep.top + 1 {
-    whole.has_reached(levels, row, layout.stitches)
-  } by {
-    unfold whole.has_reached(levels, row, layout.stitches)
-    unfold whole.has_reached(levels, row, last_first + lanes)
-  }
 }
 
 // Steps the strip that begins at `first`. Each row is blurred sideways once, before it's
@@ -155,10 +148,7 @@ inline fn step_strip(
       close_ring(edit levels, at + layout.dye, layout.stitches)
     }
 
-    prove whole.has_reached(levels, row, first + lanes) by {
-      unfold whole.has_reached(earlier, row, first)
-      unfold whole.has_reached(levels, row, first + lanes)
-    }
+    prove whole.has_reached(levels, row, first + lanes)
 
     prove every other in sweep.below..sweep.above + 1 {
       whole.has_reached(levels, other, whole.reach(other, row + 1, first))

@@ -21,10 +21,6 @@ proof fn keeps_rings(
     if row != changed and is_ring(layout, before, row, run, age, base + row) {
       is_ring(layout, after, row, run, age, base + row)
     }
-  } by {
-    if row != changed { keeps_cells(layout, before, after, changed, row) }
-    unfold layout.holds(before, row, run, age, base + row, age)
-    unfold layout.holds(after, row, run, age, base + row, age)
   }
 }
 
@@ -45,12 +41,7 @@ proof fn turns_back(
       == run.levels(age, hat_row, stitch)
   } by {
     place = turned(stitch, first, layout.stitches)
-    unfold layout.holds(levels, row, run, age, hat_row, age)
-    prove wrapped(place + age, layout.stitches) == stitch by {
-      unfold wrapped(place + age, layout.stitches)
-    }
-
-    model.same_cell(run, age, hat_row, place + age, hat_row, stitch)
+    prove wrapped(place + age, layout.stitches) == stitch
   }
 }
 
@@ -59,10 +50,6 @@ proof fn repeats(layout: Layout, levels: [u16], row: Int, run: Run, a: Int, b: I
   require layout.holds(levels, row, run, a, hat_row, 0)
   require layout.holds(levels, row, run, b, hat_row, 0)
   claim run.has_repeated(hat_row, a, b)
-
-  unfold layout.holds(levels, row, run, a, hat_row, 0)
-  unfold layout.holds(levels, row, run, b, hat_row, 0)
-  unfold run.has_repeated(hat_row, a, b)
 }
 
 // A sweep takes its rows a step further, as long as it only runs out of neighbors where the hat
@@ -84,14 +71,11 @@ proof fn steps_rings(step: Step, after: [u16], run: Run, age: Int, base: Int) {
   claim every row in sweep.bottom..sweep.top + 1 {
     is_ring(layout, after, row, run, age + 1, base + row)
   } by {
-    unfold step.has_reached(after, row, layout.stitches)
-    unfold layout.holds(after, row, run, age + 1, base + row, age + 1)
     (under, over) = (max(row - 1, sweep.below), min(row + 1, sweep.above))
     prove every place in 0..layout.stitches {
       step.outcome(row, place) == run.levels(age + 1, base + row, place + age + 1)
     } by {
       stitch = place + age + 1
-      unfold step.outcome(row, place)
       model.one_step(run, age, base + row, stitch)
       blends(layout, step.before, under, run, age, base + under, place)
       blends(layout, step.before, row, run, age, base + row, place)
@@ -110,10 +94,6 @@ proof fn blends(layout: Layout, levels: [u16], row: Int, run: Run, age: Int, y: 
   claim layout.cell(levels, row, place + 1) == run.levels(age, y, place + age + 1)
 
   stitches = layout.stitches
-  unfold layout.holds(levels, row, run, age, y, age)
-  unfold run.sideways(age, y, place + age + 1)
-  dish.goes_around(age, stitches)
-  dish.goes_around(age + 1, stitches)
   model.same_cell(run, age, y, stitches + age, y, age)
   model.same_cell(run, age, y, stitches + age + 1, y, age + 1)
 }

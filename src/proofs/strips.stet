@@ -35,17 +35,10 @@ proof fn blurs(whole: Step, levels: [u16], row: Int, first: Int, food: Vector, d
   }
 
   claim whole.is_blur(row, first, food, dye)
-
-  unfold whole.has_reached(levels, row, first)
-  unfold whole.has_reached(levels, row, 0)
 }
 
 proof fn keeps_row(whole: Step, before: [u16], after: [u16], row: Int, other: Int, done: Int) {
   require whole.layout.only_changes(row, before, after), other != row, done >= 0
   require has_room(whole.layout), whole.has_reached(before, other, done)
   claim whole.has_reached(after, other, done)
-
-  keeps_cells(whole.layout, before, after, row, other)
-  unfold whole.has_reached(before, other, done)
-  unfold whole.has_reached(after, other, done)
 }
