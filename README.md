@@ -56,17 +56,42 @@ and on a typical hat they only save about a third of the time. So if you grow se
 once, set `STET_CORES=1`.
 
 ## What's proved, and what's only tested
-**Proved,** for any row of colors and any limit (src/strands.stet):
-- Every strand that's longer than the limit is found, including those that cross the join. Each is
-  found once, with its true place and length, and nothing else is.
-- Every stitch in a run of one color that's longer than the limit is flagged, and no other is.
+**Proved,** for any hat, seed, limit and number of steps:
+- **The chart is the plain version's.** The SIMD code grows exactly what the stitch-by-stitch
+  version in src/plain.stet does, even where repeats are skipped (src/growth.stet). So do the bands,
+  however the hat is cut and whenever they give up, given the assumption below (src/bands.stet).
+- **The hat has no seam.** Shifting the starting pattern just shifts the plain version's printed
+  symbols, flags and all (src/seam.stet).
+- **Every strand that's longer than the limit is found,** including those that cross the join. Each
+  is found once, with its true place and length, and nothing else is (src/strands.stet).
+- **The symbols are right.** Each is in its stitch's place, on a line with its row's number, and
+  shows that stitch's color, flagged or not. It's flagged just if the stitch is in a run of one color
+  that's longer than the limit (src/chart.stet and src/printout.stet).
+- **The list is right.** It has just the strands that were found, each with its row, the carried
+  yarn, its first and last stitches and its length, and its total is their number (the same files).
+- **That's what is printed.** A run that exits with 0 has printed the heading, and then that chart
+  and list, with just the stitches and rows that were asked for. It only returns another code for a
+  wrong command line or lost output (src/main.stet).
+
+**Where the proofs stop:**
+- The prover can't see inside a lock. So on several cores, the first and last points assume that the
+  bands and rows which come out of the locks belong to this hat. Each run makes its own locks, and
+  tests cover that. Nothing is assumed about their order or timing.
+- They're about runs that finish. They don't rule out a run that hangs, runs out of memory or is
+  stopped by a check below, and they don't say that any repeat is ever skipped.
+- The plain version uses the tool's own starting pattern and presets, including the levels of dye
+  that make each color. The heading, the key and the ruler are taken as they come.
 
 **Only tested:**
-- The flags and strands are printed in the right places, on a chart of the size asked for.
-- The SIMD code grows exactly what the plain stitch-by-stitch version in src/growth.tests does.
-- Skipping repeats and growing in bands don't change the chart, whatever the cores' timing.
-- Shifting the starting pattern just shifts the finished chart.
+- The bands finish, in any order and on real threads, and a pattern that has settled is skipped.
+- The built program, with its vector instructions and threads, prints what the plain version does
+  on whole hats (test/plain.stet), and old seeds still give the same charts (test/run.sh).
+- A step follows Gray-Scott's equations, and the join gets its share of the starting drops.
 - Spots and mazes look like themselves, on hats from 64 by 20 to 120 by 60.
+- How the command line is read, the heading, the key, the ruler, and the warning of a blank chart.
 
-**Checked at run time:** some indexes and sizes in the grid and its bands, where a mistake would stop
-the program.
+**Checked at run time,** where a mistake would stop the program before it printed a wrong chart:
+- Each band has enough rows for its neighbors' margins.
+- A margin gets the right rows at the right step, and is filled again before each round.
+- The finished bands cover the hat, and have all taken the same number of steps.
+- Some indexes and sizes.
