@@ -65,8 +65,8 @@ once, set `STET_CORES=1`.
 - **Every strand that's longer than the limit is found,** including those that cross the join. Each
   is found once, with its true place and length, and nothing else is (src/strands.stet).
 - **The symbols are right.** Each is in its stitch's place, on a line with its row's number, and
-  shows that stitch's color, flagged or not. It's flagged just if the stitch is in a run of one color
-  that's longer than the limit (src/chart.stet and src/printout.stet).
+  shows that stitch's color, flagged or not. It's flagged just if the stitch is in a run of one
+  color that's longer than the limit (src/chart.stet and src/printout.stet).
 - **The list is right.** It has just the strands that were found, each with its row, the carried
   yarn, its first and last stitches and its length, and its total is their number (the same files).
 - **That's what is printed.** A run that exits with 0 has printed the heading, and then that chart
