@@ -121,6 +121,11 @@ spec fn are_from(bands: [Band], run: Run) -> Bool {
 fn grow_together(start: Dish, steps: Size, job: Job) -> List<Band> {
   claim before Band.new(from, _, its_job, _) { from == start and its_job == job }
 
+  // No other hat's rows are ever made here, so there are none for the locks to hand out.
+  claim before Grid.new(its_start, its_pattern, _, _, _) {
+    its_start == start and its_pattern == job.pattern
+  }
+
   var boxes = mailboxes(start.hat, job.plan)
   with Mail = edit boxes, Progress = Tally(steps, job) {
     cores.each(job.plan.bands, index => {
