@@ -59,6 +59,9 @@ fn grow_chart(options: Options) -> Chart {
 fn print_page(options: Options, knitted: Chart) {
   claim if succeeds { io.printed() == page(options, knitted) }
 
+  // It only fails if standard output says that something was lost.
+  claim if fails { Stdout.flush returned :failed(_) }
+
   io.with_stdout(add => {
     add("{heading(options)}\n")
     add(knitted.text(options.limit))
