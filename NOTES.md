@@ -4,7 +4,8 @@
 - **Is a row a ring, or a turn of a spiral?** Knitting in the round is really a spiral, so yarn that
   passes the join goes on into the next row. The spec says that the join behaves like any other
   column, so each row is taken as a closed ring: a strand that crosses the join goes on in the same
-  row. On the needles, such a strand can be longer or shorter than the chart says.
+  row. On the needles, such a strand can be longer or shorter than the chart says, and so be over
+  the limit with no flag. REVIEWS.md says how often, and gives the alternatives.
 - **Does a row of one color have a strand?** A knitter may carry the other yarn all the way round,
   or drop it at the join. The safer reading is used: it's one strand as long as the row, and is
   flagged if that's over the limit.

@@ -36,6 +36,9 @@ Knit from the bottom row up, and from right to left. `.` is the main color and `
 They become `-` and `@` where a long strand passes behind them. The list names the yarn that's
 carried, the stitches that it passes behind, and how many those are.
 
+Each row is checked as a closed ring. On the needles, the yarn goes on from the end of one row into
+the next, so count that strand yourself: it can be over the limit with no flag.
+
 | Option | Default | What it does |
 |-|-|-|
 | `--limit N` | 7 | Flags strands that pass behind more than N stitches |
@@ -47,8 +50,8 @@ carried, the stitches that it passes behind, and how many those are.
 It runs Gray-Scott reaction and diffusion with one cell for each stitch. The sides are joined, and
 nothing flows past the top or bottom row. Levels are 16-bit whole numbers, and SIMD steps 32
 neighboring stitches at a time. A hat that's large enough is cut into bands of rows, one for each
-core. Once a pattern repeats exactly, as spots usually do in the end, the repeats are skipped.
-Neither changes the chart.
+core. Once a pattern is exactly what it was 240 steps before, as spots usually are in the end, the
+repeats are skipped. Neither changes the chart.
 
 On four cores of a recent Xeon, a 120 by 60 hat takes about 20 ms and 2 MB, where the plain version
 takes 4 s, and 1000 by 1000 takes just over a second. The extra cores stay busy for the whole run,
@@ -60,23 +63,26 @@ once, set `STET_CORES=1`.
 - **The chart is the plain version's.** The SIMD code grows exactly what the stitch-by-stitch
   version in src/plain.stet does, even where repeats are skipped (src/growth.stet). So do the bands,
   however the hat is cut and whenever they give up, given the assumption below (src/bands.stet).
+- **The hat is never cut too thin.** Each band has all the rows that its neighbors need from it, on
+  any number of cores (src/plan.stet).
 - **The hat has no seam.** Shifting the starting pattern just shifts the plain version's printed
   symbols, flags and all (src/seam.stet).
-- **Every strand that's longer than the limit is found,** including those that cross the join. Each
-  is found once, with its true place and length, and nothing else is (src/strands.stet).
+- **Every strand that's longer than the limit is found,** including those that cross the join,
+  taking each row as a closed ring. Each is found once, with its true place and length, and nothing
+  else is (src/strands.stet).
 - **The symbols are right.** Each is in its stitch's place, on a line with its row's number, and
   shows that stitch's color, flagged or not. It's flagged just if the stitch is in a run of one
   color that's longer than the limit (src/chart.stet and src/printout.stet).
 - **The list is right.** It has just the strands that were found, each with its row, the carried
   yarn, its first and last stitches and its length, and its total is their number (the same files).
-- **That's what is printed.** A run that exits with 0 has printed the heading, and then that chart
-  and list, with just the stitches and rows that were asked for. It only returns another code for a
-  wrong command line or lost output (src/main.stet).
+- **That's what is printed.** Apart from `--help`, a run that exits with 0 has printed the heading,
+  and then that chart and list, with just the stitches and rows that were asked for. It only returns
+  another code if the command line is refused or output is lost (src/main.stet).
 
 **Where the proofs stop:**
 - The prover can't see inside a lock. So on several cores, the first and last points assume that the
-  bands and rows which come out of the locks belong to this hat. Each run makes its own locks, and
-  tests cover that. Nothing is assumed about their order or timing.
+  bands and rows which come out of the locks belong to this hat. It's proved that every band is made
+  from this hat, and tests cover the locks. Nothing is assumed about order or timing.
 - They're about runs that finish. They don't rule out a run that hangs, runs out of memory or is
   stopped by a check below, and they don't say that any repeat is ever skipped.
 - The plain version uses the tool's own starting pattern and presets, including the levels of dye
@@ -86,12 +92,13 @@ once, set `STET_CORES=1`.
 - The bands finish, in any order and on real threads, and a pattern that has settled is skipped.
 - The built program, with its vector instructions and threads, prints what the plain version does
   on whole hats (test/plain.stet), and old seeds still give the same charts (test/run.sh).
-- A step follows Gray-Scott's equations, and the join gets its share of the starting drops.
+- The reaction follows Gray-Scott's equations, dye spreads to just its neighbors, and the join gets
+  its share of the starting drops.
 - Spots and mazes look like themselves, on hats from 64 by 20 to 120 by 60.
-- How the command line is read, the heading, the key, the ruler, and the warning of a blank chart.
+- How the command line is read, and which ones are refused.
+- The heading, the key, the ruler, and the warning of a blank chart.
 
 **Checked at run time,** where a mistake would stop the program before it printed a wrong chart:
-- Each band has enough rows for its neighbors' margins.
 - A margin gets the right rows at the right step, and is filled again before each round.
 - The finished bands cover the hat, and have all taken the same number of steps.
 - Some indexes and sizes.

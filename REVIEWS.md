@@ -40,8 +40,9 @@ of `hatchart 120 60 spots`. At worst, that's a needless flag for a knitter who d
 ### What the claims permitted
 Each of these slips was planted in a copy, and passed `stet prove`:
 1. A band is made again from the wrong pattern. That makes `is_mail_unmixed` false, and so excuses
-   every claim that assumes it, though no lock is involved.
-2. `print_page` fails though no output was lost.
-3. `quickest` chooses a plan that doesn't fit the hat. Tests catch this.
-4. The command line refuses hats of over about a million stitches.
+   every claim that assumes it, though no lock is involved. A claim now rules this out.
+2. `print_page` fails though no output was lost. A claim now rules this out.
+3. `quickest` chooses a plan that doesn't fit the hat. Tests caught this, and now a claim does too.
+4. The command line refuses hats of over about a million stitches. README.md now says that what's
+   refused is only tested.
 5. The starting drops stop at the join. Tests catch this.
