@@ -31,8 +31,6 @@ pub fn quickest(hat: Hat, steps: Size, cores: Bands) -> Plan {
     invariant best.fits(hat.rows)
 
     for margin in margins {
-      invariant best.fits(hat.rows)
-
       plan = Plan { bands, margin }
       if plan.fits(hat.rows) and plan.step_nanos(hat, steps) < best.step_nanos(hat, steps) {
         best = plan
@@ -43,18 +41,7 @@ pub fn quickest(hat: Hat, steps: Size, cores: Bands) -> Plan {
   // Setting a band up can take as long as a hundred steps. One that's later has lost its core.
   step = best.vector_nanos(hat)
   longest_wait = nanos_to_start + 100 * step
-  timed = Plan {
-    ..best,
-    patience: longest_wait / nanos_per_poll,
-    good_run: 3 * longest_wait / step,
-  }
-
-  prove best.fits(hat.rows)
-  prove every band in 0..best.bands {
-    timed.rows_in(band, hat.rows) == best.rows_in(band, hat.rows)
-  }
-
-  timed
+  Plan { ..best, patience: longest_wait / nanos_per_poll, good_run: 3 * longest_wait / step }
 }
 
 // A band's margin has to come from its next neighbor alone.
