@@ -55,3 +55,85 @@ test "each long strand is listed with the yarn that's carried, its stitches and 
 
 expect chart_of(["..", ".."]).is_one_color() and chart_of(["##"]).is_one_color()
 expect not chart_of(["..", "##"]).is_one_color()
+
+type Few = Int where 1 <= it <= 6
+type Length = Int where 1 <= it <= 14
+type Limit = Int where 0 <= it <= 12
+
+// Knits runs of each color in turn, and fills up with the next color. Stitches that were drawn one
+// by one would seldom cover a row.
+fn chart_of_runs(stitches: Few, rows: Few, runs: [Length]) -> Chart {
+  var colors = "", yarn = "#", other = "."
+  for length in runs {
+    colors.add(yarn.repeat(length))
+    swap(edit yarn, edit other)
+  }
+
+  colors.add(yarn.repeat(stitches * rows))
+  chart_of(List.filled_by(rows, row => colors[row * stitches..(row + 1) * stitches]))
+}
+
+// Returns the first and last stitches of each stitch's run, all counted in knitting order.
+fn run_ends(chart: Chart) -> List<(Int, Int)> {
+  color = chart.rows.flat_map(row => row)
+  List.filled_by(color.size, at => {
+    var first = at, last = at
+    while color.get(first - 1) == color[at] { first -= 1 }
+    while color.get(last + 1) == color[at] { last += 1 }
+    (first, last)
+  })
+}
+
+fn second_list(chart: Chart, limit: Size) -> List<Text> {
+  chart.strand_list(limit).lines().filter(line => line.contains(" to row ")).map(line => "{line}")
+}
+
+test "as the hat is really knitted, each stitch under a long strand is flagged or listed" (
+  stitches: Few,
+  rows: Few,
+  runs: List<Length>,
+  limit: Limit,
+) {
+  chart = chart_of_runs(stitches, rows, runs)
+  var is_told = List<Bool>()
+  for line in reverse chart.text(limit).lines() {
+    (symbols, _) = line.cut(' ')
+    if symbols.bytes.all(c => ".-#@".has(c)) {
+      for c in reverse symbols.bytes { is_told.push(c is '-' | '@') }
+    }
+  }
+
+  for line in second_list(chart, limit) {
+    numbers = line.words().filter_map(word => word.trim_suffix(":").to_int())
+    [row, stitch, last_row, last_stitch] = numbers else panic("a line has two places")
+    for at in (row - 1) * stitches + stitch - 1..(last_row - 1) * stitches + last_stitch {
+      is_told[at] = true
+    }
+  }
+
+  for at, (first, last) in run_ends(chart) {
+    if last - first + 1 > limit { expect is_told[at] }
+  }
+}
+
+test "the second list has each long strand that runs into another row, and nothing else" (
+  stitches: Few,
+  rows: Few,
+  runs: List<Length>,
+  limit: Limit,
+) {
+  chart = chart_of_runs(stitches, rows, runs)
+  var expected = List<Text>()
+  for (first, last) in run_ends(chart) {
+    (row, last_row, length) = (first / stitches, last / stitches, last - first + 1)
+    if length <= limit or row == last_row { continue }
+
+    carried = if chart.rows[row][first % stitches] is :main { "contrast" } else { "main" }
+    expected.push_unique(
+      "Row {row + 1} stitch {first % stitches + 1} to row {last_row + 1}"
+        + " stitch {last % stitches + 1}: {carried} ({length})"
+    )
+  }
+
+  expect second_list(chart, limit) == expected
+}
