@@ -1,27 +1,31 @@
 # Notes
 
 ## Open questions about the spec
-- **Is a row a ring, or a turn of a spiral?** Knitting in the round is really a spiral, so yarn that
-  passes the join goes on into the next row. The spec says that the join behaves like any other
-  column, so each row is taken as a closed ring: a strand that crosses the join goes on in the same
-  row. On the needles, such a strand can be longer or shorter than the chart says, and so be over
-  the limit with no flag. REVIEWS.md says how often, and gives the alternatives.
-- **Does a row of one color have a strand?** A knitter may carry the other yarn all the way round,
-  or drop it at the join. The safer reading is used: it's one strand as long as the row, and is
-  flagged if that's over the limit.
+None.
 
 ## Rules that must always hold
-1. Every strand that's longer than my limit is flagged, even if it crosses the join.
-2. Nothing else is flagged, and each strand is listed once, with its true place and length.
-3. My hat has no seam: shifting the starting pattern just shifts the finished chart.
-4. The same seed gives the same chart, exactly the one that a plain stitch-by-stitch version gives,
-   on any number of cores and however busy they are.
-5. The chart has just the stitches and rows that I asked for, and a flag never hides a stitch's color.
-6. On a hat of ordinary size, spots look like spots and mazes like mazes, and neither comes out blank.
+1. Taking each row as a ring, every strand that's longer than my limit is flagged, even if it
+   crosses the join.
+2. Nothing else is flagged, and the first list has each of those strands once, with its true place
+   and length.
+3. Every stitch with a strand over my limit behind it, as the hat is really knitted, is flagged in
+   the chart or lies within a strand of the second list.
+4. The second list has each long strand that runs into another row once, with its true ends, yarn
+   and length, and has nothing else.
+5. My hat has no seam: shifting the starting pattern just shifts the chart's symbols, flags and all.
+6. The same seed gives the same symbols as it always has, exactly those that a plain
+   stitch-by-stitch version gives, on any number of cores and however busy they are.
+7. The chart has just the stitches and rows that I asked for, and a flag never hides a stitch's color.
+8. On a hat of ordinary size, spots look like spots and mazes like mazes, and neither comes out blank.
 
 ## Other rules
 - A strand's length is the number of stitches that it passes behind. One that's exactly as long as
-  the limit isn't flagged.
+  the limit isn't flagged or listed.
+- A row of one color counts as a strand, since the other yarn is carried through it.
+- The second list is in knitting order, and ends at the top row's last stitch. A strand gets one
+  line, however many rows it covers. Totals have commas in their numbers, and lines don't.
+- If the second list has no strands, it's left out, total and all. If only it has any, the first
+  list says "No strand within a row is longer than 7 stitches."
 - The first line of the output is the command that grows the same chart again.
 - The pattern repeats about every 10 stitches on any hat, and a stitch is taken to be square. Spots
   can die out on a very small hat, or a band of only a few rows. A chart of one color is still

@@ -32,12 +32,19 @@ key, and then this:
     Row 2: contrast 12-19 (8); contrast 35-6 (20, across the join)
     …
 
+    From one row into the next, 10 strands are longer than 7 stitches. Catch the yarn that's named here too.
+    Row 1 stitch 35 to row 2 stitch 6: contrast (20)
+    Row 2 stitch 35 to row 3 stitch 7: contrast (21)
+    …
+
 Knit from the bottom row up, and from right to left. `.` is the main color and `#` the contrast.
-They become `-` and `@` where a long strand passes behind them. The list names the yarn that's
+They become `-` and `@` where a long strand passes behind them. Each list names the yarn that's
 carried, the stitches that it passes behind, and how many those are.
 
-Each row is checked as a closed ring. On the needles, the yarn goes on from the end of one row into
-the next, so count that strand yourself: it can be over the limit with no flag.
+The flags and the first list take each row as a closed ring. On the needles, the yarn goes on from
+the end of one row into the next, and the second list has the long strands that do so, flagged or
+not. Where the two lists differ at the join, the second is what's on the needles. `--shift` just
+moves the flags, but it may add strands to the second list, or take some away.
 
 | Option | Default | What it does |
 |-|-|-|

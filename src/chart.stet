@@ -1,10 +1,11 @@
 // The chart as a knitter reads it, with row 1 at the bottom and stitch 1 on the right.
-import ./dish { Dish }
+import ./dish { Count, Dish }
 import ./pattern { Pattern, Yarn }
 import ./printout
+import ./spiral
 import ./strands { Strand }
 
-pub data Chart { stitches: Size, rows: List<List<Yarn>> }
+pub data Chart { stitches: Count, rows: List<List<Yarn>> }
   where every row in rows { row.size == stitches }
 
 pub fn Chart.new(grown: Dish, pattern: Pattern) -> Chart {
@@ -79,10 +80,22 @@ fn add_symbols(edit text: Text, row: [Yarn], limit: Size) {
   }
 }
 
-// Lists the long strands in knitting order, with a line for each row that has any.
+// Lists the long strands of each row as a ring, and then any that run from one row into the next.
 pub fn Chart.strand_list(self, limit: Size) -> Text {
-  spec total = printout.strand_count(@rows, limit, @rows.size)
-  claim result == printout.summary(total, limit) + printout.list(@rows, limit, @rows.size)
+  spec knitted = spiral.knitting_order(@rows)
+  spec found = spiral.long_crossings(knitted, @stitches, limit)
+  claim result
+    == printout.first_list(@rows, limit, found.size > 0)
+      + printout.second_list(found, knitted, @stitches, limit)
+
+  order = spiral.knitting_order(@rows)
+  crossings = spiral.long_crossings(order, @stitches, limit)
+  @ring_list(limit, crossings.size > 0) + crossing_list(crossings, order, @stitches, limit)
+}
+
+// Has a line for each row with long strands, in knitting order.
+fn Chart.ring_list(self, limit: Size, has_crossings: Bool) -> Text {
+  claim result == printout.first_list(@rows, limit, has_crossings)
 
   var lines = "", count = 0
   for index, row in @rows {
@@ -98,11 +111,30 @@ pub fn Chart.strand_list(self, limit: Size) -> Text {
     lines.add("Row {index + 1}: {entries.join("; ")}\n")
   }
 
-  too_long = "longer than {limit.with_noun("stitch", "stitches")}"
-  if count == 0 { return "No strand is {too_long}.\n" }
+  if count == 0 and has_crossings { return "No strand within a row is {longer_than(limit)}.\n" }
+  if count == 0 { return "No strand is {longer_than(limit)}.\n" }
 
-  "{count.with_noun("strand is", "strands are")} {too_long}. Catch the yarn that's named"
-    + " as you knit these stitches.\n{lines}"
+  "{total(count, limit)}. Catch the yarn that's named as you knit these stitches.\n{lines}"
+}
+
+fn crossing_list(crossings: [Strand], order: [Yarn], stitches: Count, limit: Size) -> Text {
+  claim result == printout.second_list(crossings, order, stitches, limit)
+
+  if crossings.is_empty() { return "" }
+
+  lines = crossings.map(strand => describe_crossing(strand, order, stitches))
+  "\nFrom one row into the next, {total(crossings.size, limit)}."
+    + " Catch the yarn that's named here too.\n{lines.join("\n")}\n"
+}
+
+fn total(count: Int, limit: Size) -> Text {
+  "{count.with_noun("strand is", "strands are")} {longer_than(limit)}"
+}
+
+fn longer_than(limit: Size) -> Text { "longer than {limit.with_noun("stitch", "stitches")}" }
+
+fn carried_behind(knitted: Yarn) -> Yarn {
+  if knitted is :main { :contrast } else { :main }
 }
 
 fn describe(strand: Strand, row: [Yarn]) -> Text {
@@ -111,7 +143,7 @@ fn describe(strand: Strand, row: [Yarn]) -> Text {
     result == printout.entry(strand, row)
   }
 
-  carried = if row[strand.first] is :main { Yarn.contrast } else { Yarn.main }
+  carried = carried_behind(row[strand.first])
   end = strand.first + strand.length
   (last, remark) = if strand.length == row.size {
     (end, ", all the way around")
@@ -122,6 +154,16 @@ fn describe(strand: Strand, row: [Yarn]) -> Text {
   }
 
   "{carried.name} {strand.first + 1}-{last} ({strand.length}{remark})"
+}
+
+fn describe_crossing(strand: Strand, order: [Yarn], stitches: Count) -> Text {
+  require strand.first < order.size, strand.length >= 1
+  claim result == printout.crossing_entry(strand, order, stitches)
+
+  (first, last) = (strand.first, strand.first + strand.length - 1)
+  "Row {first / stitches + 1} stitch {first % stitches + 1}"
+    + " to row {last / stitches + 1} stitch {last % stitches + 1}:"
+    + " {carried_behind(order[first]).name} ({strand.length})"
 }
 
 // Marks stitch 1 and every tenth stitch. Each number begins at its tick.

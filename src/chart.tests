@@ -48,9 +48,13 @@ test "each long strand is listed with the yarn that's carried, its stitches and 
     Row 3: contrast 1-12 (12, all the way around)
     Row 4: contrast 1-4 (4); main 9-12 (4)
 
+    From one row into the next, 1 strand is longer than 3 stitches. Catch the yarn that's named here too.
+    Row 2 stitch 11 to row 4 stitch 4: contrast (18)
+
     """
   expect chart.strand_list(11).starts_with("1 strand is longer than 11 stitches.")
-  expect chart.strand_list(12) == "No strand is longer than 12 stitches.\n"
+  expect chart.strand_list(12).starts_with("No strand within a row is longer than 12 stitches.\n\n")
+  expect chart.strand_list(18) == "No strand is longer than 18 stitches.\n"
 }
 
 expect chart_of(["..", ".."]).is_one_color() and chart_of(["##"]).is_one_color()

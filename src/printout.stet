@@ -1,5 +1,5 @@
 // What has to be printed, in a knitter's terms. Only claims use it.
-import ./dish { wrapped }
+import ./dish { Count, wrapped }
 import ./pattern { Yarn }
 import ./strands { Strand, is_in_long_run, long_strands }
 
@@ -47,17 +47,30 @@ pub proof fn reads_back(row: [Yarn], limit: Int, stitch: Int) {
   claim (symbol is '-' | '@') == is_in_long_run(row, limit, stitch)
 }
 
-// The line above the list.
-pub spec fn summary(count: Int, limit: Int) -> [u8] {
-  too_long = " longer than "
-    + decimal_with_commas(limit)
-    + if limit == 1 { " stitch." } else { " stitches." }
-  if count == 0 { return "No strand is" + too_long + "\n" }
+// The list that takes each row as a ring, under its total.
+pub spec fn first_list(rows: [List<Yarn>], limit: Size, has_second_list: Bool) -> [u8] {
+  summary(strand_count(rows, limit, rows.size), limit, has_second_list)
+    + list(rows, limit, rows.size)
+}
 
-  decimal_with_commas(count)
-    + (if count == 1 { " strand is" } else { " strands are" })
-    + too_long
+spec fn summary(count: Int, limit: Int, has_second_list: Bool) -> [u8] {
+  if count == 0 {
+    return (if has_second_list { "No strand within a row is" } else { "No strand is" })
+      + too_long(limit)
+      + "\n"
+  }
+
+  strands_are(count)
+    + too_long(limit)
     + " Catch the yarn that's named as you knit these stitches.\n"
+}
+
+spec fn strands_are(count: Int) -> [u8] {
+  decimal_with_commas(count) + if count == 1 { " strand is" } else { " strands are" }
+}
+
+spec fn too_long(limit: Int) -> [u8] {
+  " longer than " + decimal_with_commas(limit) + if limit == 1 { " stitch." } else { " stitches." }
 }
 
 // The long strands in the first `end` rows.
@@ -107,4 +120,34 @@ pub spec fn entry(strand: Strand, row: [Yarn]) -> [u8] {
     + signed_decimal(strand.length)
     + remark
     + ")"
+}
+
+// The strands that run from one row into the next, after a blank line and their total. With no
+// strands, nothing is printed.
+pub spec fn second_list(crossings: [Strand], order: [Yarn], stitches: Count, limit: Int) -> [u8] {
+  if crossings.is_empty() { return [] }
+  "\nFrom one row into the next, "
+    + strands_are(crossings.size)
+    + too_long(limit)
+    + " Catch the yarn that's named here too.\n"
+    + crossings.map(strand => crossing_entry(strand, order, stitches)).join("\n")
+    + "\n"
+}
+
+// Gives the first and last stitches that the yarn passes behind, that yarn, and the length.
+pub spec fn crossing_entry(strand: Strand, order: [Yarn], stitches: Count) -> [u8] {
+  opaque
+
+  "Row "
+    + place(strand.first, stitches)
+    + " to row "
+    + place(strand.first + strand.length - 1, stitches)
+    + (if order.get(strand.first) == Yarn.contrast { ": main (" } else { ": contrast (" })
+    + signed_decimal(strand.length)
+    + ")"
+}
+
+// The row and the stitch that a knitter is at, after knitting `done` stitches.
+spec fn place(done: Int, stitches: Count) -> [u8] {
+  signed_decimal(done / stitches + 1) + " stitch " + signed_decimal(done % stitches + 1)
 }

@@ -14,11 +14,11 @@ expect_checksum() {
   done
 }
 
-expect_checksum '3481598875 10076' 120 60 spots
-expect_checksum '1051263254 13538' 120 60 mazes
-expect_checksum '472384799 4376' 97 23 mazes --seed 42 --shift 50
-expect_checksum '21841136 1690652' 1000 1000 spots --steps 20
-expect_checksum '1921685773 17017' 150 72 mazes --seed 20 --steps 40000
+expect_checksum '396319954 10803' 120 60 spots
+expect_checksum '862761878 14780' 120 60 mazes
+expect_checksum '1306091398 4967' 97 23 mazes --seed 42 --shift 50
+expect_checksum '1662631253 1727661' 1000 1000 spots --steps 20
+expect_checksum '700972855 18330' 150 72 mazes --seed 20 --steps 40000
 
 # This one settles, so its last laps are skipped.
-expect_checksum '621940636 6989' 96 48 spots --steps 40001
+expect_checksum '1879644862 7610' 96 48 spots --steps 40001
