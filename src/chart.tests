@@ -57,6 +57,21 @@ test "each long strand is listed with the yarn that's carried, its stitches and 
   expect chart.strand_list(18) == "No strand is longer than 18 stitches.\n"
 }
 
+test "the second list has commas in its total, and none in its lines" {
+  many = chart_of(List.filled(1201, "#.#"[..])).strand_list(1)
+  expect many.contains("\n\nFrom one row into the next, 1,200 strands are longer than 1 stitch. ")
+  expect many.ends_with("\nRow 1200 stitch 3 to row 1201 stitch 1: main (2)\n")
+
+  row = ".".repeat(1000)
+  expect chart_of([row, row]).strand_list(1999) == """
+    No strand within a row is longer than 1,999 stitches.
+
+    From one row into the next, 1 strand is longer than 1,999 stitches. Catch the yarn that's named here too.
+    Row 1 stitch 1 to row 2 stitch 1000: contrast (2000)
+
+    """
+}
+
 expect chart_of(["..", ".."]).is_one_color() and chart_of(["##"]).is_one_color()
 expect not chart_of(["..", "##"]).is_one_color()
 

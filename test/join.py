@@ -8,7 +8,7 @@ STITCHES, ROWS, LIMIT = 120, 60, 5
 
 
 def read_chart(pattern, shift):
-    """Returns each row's symbols from stitch 1 on, and the strands that are listed."""
+    """Returns each row's symbols from stitch 1 on, and the strands in each list."""
     arguments = f"{STITCHES} {ROWS} {pattern} --limit {LIMIT} --shift {shift}".split()
     text = subprocess.check_output([os.environ["PROGRAM"], *arguments], text=True)
     rows = {int(row): marks[::-1] for marks, row in re.findall(r"^([-.#@]+) (\d+)$", text, re.M)}
@@ -17,7 +17,7 @@ def read_chart(pattern, shift):
         for row, line in re.findall(r"^Row (\d+): (.*)$", text, re.M)
         for yarn, first, last, length in re.findall(r"(\w+) (\d+)-(\d+) \((\d+)", line)
     ]
-    return rows, listed
+    return rows, listed, re.findall(r"^Row \d+ stitch .*$", text, re.M)
 
 
 def expected_strands(row, marks):
@@ -33,13 +33,27 @@ def expected_strands(row, marks):
             yield row, carried, stitches[0] + 1, stitches[-1] + 1, len(stitches)
 
 
+def expected_crossings(rows):
+    """Follows the yarn from each row into the one above."""
+    colors = "".join(rows[row] for row in sorted(rows)).replace("-", ".").replace("@", "#")
+    for run in re.finditer(r"\.+|#+", colors):
+        row, first = divmod(run.start(), STITCHES)
+        last_row, last = divmod(run.end() - 1, STITCHES)
+        if len(run[0]) > LIMIT and row != last_row:
+            carried = "contrast" if run[0][0] == "." else "main"
+            ends = f"Row {row + 1} stitch {first + 1} to row {last_row + 1} stitch {last + 1}"
+            yield f"{ends}: {carried} ({len(run[0])})"
+
+
 for pattern in ["spots", "mazes"]:
     charts = {shift: read_chart(pattern, shift) for shift in [0, 1, 67]}
     unshifted = charts[0][0]
     assert sorted(unshifted) == list(range(1, ROWS + 1))
-    for shift, (rows, listed) in charts.items():
+    for shift, (rows, listed, crossings) in charts.items():
         assert rows == {row: marks[-shift:] + marks[:-shift] for row, marks in unshifted.items()}
         assert sorted(listed) == sorted(
             strand for row, marks in rows.items() for strand in expected_strands(row, marks)
         )
         assert any(last < first for _, _, first, last, _ in listed), "no strand crosses the join"
+        assert crossings == list(expected_crossings(rows))
+        assert crossings, "no strand runs into the next row"
