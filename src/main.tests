@@ -60,6 +60,14 @@ test "a wrong command line is refused" with scenarios {
   })
 }
 
+// No list can hold more than 2^48 cells. These hats are only read, since few could be grown.
+test "no hat is refused for its size unless it can't fit in memory" (stitches: Count, rows: Count) {
+  most_rows = 2.pow(48) / stitches
+  asked = each(min(rows, most_rows), most_rows)
+  options = cli.parse<Options>("hatchart", ["{stitches}", "{asked}", "spots"])
+  expect options.stitches == stitches and options.rows == asked
+}
+
 test "a pattern that dies out is printed with a warning" with scenarios {
   with_tool(() => {
     ran = run_command("1 1 spots --steps 500")

@@ -22,3 +22,6 @@ expect_checksum '700972855 18330' 150 72 mazes --seed 20 --steps 40000
 
 # This one settles, so its last laps are skipped.
 expect_checksum '1879644862 7610' 96 48 spots --steps 40001
+
+# Only memory limits a hat's size, and this one has over 2^20 stitches.
+expect_checksum '2820978784 1895850' 1100 1000 spots --steps 20
