@@ -82,13 +82,13 @@ fn add_symbols(edit text: Text, row: [Yarn], limit: Size) {
 
 // Lists the long strands of each row as a ring, and then any that run from one row into the next.
 pub fn Chart.strand_list(self, limit: Size) -> Text {
-  spec knitted = spiral.knitting_order(@rows)
+  spec knitted = spiral.knitting_order(@rows, @stitches)
   spec found = spiral.long_crossings(knitted, @stitches, limit)
   claim result
     == printout.first_list(@rows, limit, found.size > 0)
       + printout.second_list(found, knitted, @stitches, limit)
 
-  order = spiral.knitting_order(@rows)
+  order = spiral.knitting_order(@rows, @stitches)
   crossings = spiral.long_crossings(order, @stitches, limit)
   @ring_list(limit, crossings.size > 0) + crossing_list(crossings, order, @stitches, limit)
 }

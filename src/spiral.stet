@@ -5,9 +5,37 @@ import ./dish { Count }
 import ./pattern { Yarn }
 import ./strands { Strand }
 
-pub fn knitting_order(rows: [List<Yarn>]) -> List<Yarn> {
+// The `length` stitches from `first` on are all one color.
+spec fn is_run(order: [Yarn], first: Int, length: Int) -> Bool {
+  0 <= first < first + length <= order.size
+    and every at in first..first + length { order[at] == order[first] }
+}
+
+// A strand is a whole run, which can't be stretched at either end.
+spec fn is_strand(order: [Yarn], first: Int, length: Int) -> Bool {
+  is_run(order, first, length)
+    and (first == 0 or order[first - 1] != order[first])
+    and (first + length == order.size or order[first + length] != order[first])
+}
+
+// There are more stitches than are left in the row where they begin.
+spec fn leaves_its_row(first: Int, length: Int, stitches: Count) -> Bool {
+  length > stitches - first % stitches
+}
+
+pub fn knitting_order(rows: [List<Yarn>], stitches: Count) -> List<Yarn> {
+  require every row in rows { row.size == stitches }
+  claim result.size == rows.size * stitches
+  claim every at in 0..result.size { result[at] == rows[at / stitches][at % stitches] }
+
   var order = List<Yarn>()
-  for row in rows { order.extend(row) }
+  order.reserve(rows.size * stitches)
+  for done, row in rows {
+    invariant order.size == done * stitches
+    invariant every at in 0..order.size { order[at] == rows[at / stitches][at % stitches] }
+
+    order.extend(row)
+  }
 
   order
 }
@@ -15,8 +43,47 @@ pub fn knitting_order(rows: [List<Yarn>]) -> List<Yarn> {
 // Returns the strands that are longer than `limit` and have stitches in more than one row, in the
 // order in which they're knitted.
 pub fn long_crossings(order: [Yarn], stitches: Count, limit: Size) -> List<Strand> {
+  claim never panics
+  claim terminates
+
+  // None is missed.
+  claim every first in 0..order.size {
+    every length in 1..=order.size {
+      if is_strand(order, first, length)
+          and length > limit
+          and leaves_its_row(first, length, stitches) {
+        any strand in result { strand.first == first and strand.length == length }
+      }
+    }
+  }
+
+  // Each is real, too long and in more than one row, and none is listed twice.
+  claim every strand in result {
+    is_strand(order, strand.first, strand.length)
+      and strand.length > limit
+      and leaves_its_row(strand.first, strand.length, stitches)
+  }
+
+  claim every i in 1..result.size { result[i - 1].first < result[i].first }
+
   var found = List<Strand>(), first: Size = 0
   for last, yarn in order {
+    invariant first <= last and (last < order.size or first == last)
+    invariant if first < order.size {
+      is_run(order, first, last + 1 - first) and (first == 0 or order[first - 1] != order[first])
+    }
+
+    invariant every strand in found { strand.first < first }
+    invariant every start in 0..first {
+      every length in 1..=order.size {
+        if is_strand(order, start, length)
+            and length > limit
+            and leaves_its_row(start, length, stitches) {
+          any strand in found { strand.first == start and strand.length == length }
+        }
+      }
+    }
+
     if last + 1 < order.size and order[last + 1] == yarn { continue }
 
     length = last + 1 - first
