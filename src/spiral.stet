@@ -3,7 +3,7 @@
 // Every index here, including a Strand's, counts stitches in that order.
 import ./dish { Count }
 import ./pattern { Yarn }
-import ./strands { Strand }
+import ./strands { Strand, is_in_long_run }
 
 // The `length` stitches from `first` on are all one color.
 spec fn is_run(order: [Yarn], first: Int, length: Int) -> Bool {
@@ -95,4 +95,66 @@ pub fn long_crossings(order: [Yarn], stitches: Count, limit: Size) -> List<Stran
   }
 
   found
+}
+
+// Wherever a knitter starts counting, each of more than `limit` stitches of one color is flagged in
+// its row, or lies within a strand of the second list.
+pub proof fn hides_no_strand(
+  rows: [List<Yarn>],
+  stitches: Count,
+  limit: Size,
+  first: Int,
+  length: Int,
+) {
+  require every row in rows { row.size == stitches }
+
+  spec order = knitting_order(rows, stitches)
+  claim if is_run(order, first, length) and length > limit {
+    every at in first..first + length {
+      is_in_long_run(rows[at / stitches], limit, at % stitches)
+        or any strand in long_crossings(order, stitches, limit) {
+          strand.first <= at < strand.first + strand.length
+        }
+    }
+  }
+
+  if not is_run(order, first, length) or length <= limit { return }
+
+  // The whole strand is listed, unless it stays in one row, where it's also a run of the ring.
+  (start, whole) = strand_around(order, first, length)
+  if not leaves_its_row(start, whole, stitches) {
+    (row, stitch) = (start / stitches, start % stitches)
+    prove every at in start..start + whole {
+      at / stitches == row and at % stitches == stitch + at - start
+    }
+
+    prove every at in stitch..stitch + whole { rows[row][at] == order[start] } by {
+      prove order[start + at - stitch] == rows[row][at]
+    }
+
+    prove strands.is_run(rows[row], stitch, whole)
+    prove every at in start..start + whole {
+      is_in_long_run(rows[at / stitches], limit, at % stitches)
+    } by {
+      unfold is_in_long_run(rows[row], limit, at % stitches)
+    }
+  }
+}
+
+// Every run is part of a strand, which is found by stretching the run at both ends.
+spec fn strand_around(order: [Yarn], first: Int, length: Int) -> (Int, Int) {
+  require is_run(order, first, length)
+  decreases order.size - length
+  claim is_strand(order, result.0, result.1)
+  claim result.0 <= first and first + length <= result.0 + result.1
+
+  if first > 0 and order[first - 1] == order[first] {
+    return strand_around(order, first - 1, length + 1)
+  }
+
+  if first + length < order.size and order[first + length] == order[first] {
+    return strand_around(order, first, length + 1)
+  }
+
+  (first, length)
 }
