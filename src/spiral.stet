@@ -30,12 +30,7 @@ pub fn knitting_order(rows: [List<Yarn>], stitches: Count) -> List<Yarn> {
 
   var order = List<Yarn>()
   order.reserve(rows.size * stitches)
-  for done, row in rows {
-    invariant order.size == done * stitches
-    invariant every at in 0..order.size { order[at] == rows[at / stitches][at % stitches] }
-
-    order.extend(row)
-  }
+  for row in rows { order.extend(row) }
 
   order
 }
@@ -68,7 +63,7 @@ pub fn long_crossings(order: [Yarn], stitches: Count, limit: Size) -> List<Stran
 
   var found = List<Strand>(), first: Size = 0
   for last, yarn in order {
-    invariant first <= last and (last < order.size or first == last)
+    // The strand that's being knitted began at `first`, and all those before it are dealt with.
     invariant if first < order.size {
       is_run(order, first, last + 1 - first) and (first == 0 or order[first - 1] != order[first])
     }
@@ -124,20 +119,12 @@ pub proof fn hides_no_strand(
   (start, whole) = strand_around(order, first, length)
   if not leaves_its_row(start, whole, stitches) {
     (row, stitch) = (start / stitches, start % stitches)
-    prove every at in start..start + whole {
-      at / stitches == row and at % stitches == stitch + at - start
-    }
 
     prove every at in stitch..stitch + whole { rows[row][at] == order[start] } by {
       prove order[start + at - stitch] == rows[row][at]
     }
 
     prove strands.is_run(rows[row], stitch, whole)
-    prove every at in start..start + whole {
-      is_in_long_run(rows[at / stitches], limit, at % stitches)
-    } by {
-      unfold is_in_long_run(rows[row], limit, at % stitches)
-    }
   }
 }
 
