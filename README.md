@@ -80,11 +80,17 @@ once, set `STET_CORES=1`.
 - **The symbols are right.** Each is in its stitch's place, on a line with its row's number, and
   shows that stitch's color, flagged or not. It's flagged just if the stitch is in a run of one
   color that's longer than the limit (src/chart.stet and src/printout.stet).
-- **The list is right.** It has just the strands that were found, each with its row, the carried
-  yarn, its first and last stitches and its length, and its total is their number (the same files).
+- **Every long strand that runs into another row is found,** taking the stitches in knitting order.
+  Each is found once, in that order, with its true ends and length, and nothing else is
+  (src/spiral.stet).
+- **No long strand on the needles goes unmentioned.** Every stitch that has one behind it is
+  flagged, or lies within a strand of the second list (src/spiral.stet).
+- **The lists are right.** Each has just the strands that were found for it, with their rows, the
+  carried yarn, their first and last stitches and their lengths, and its total is their number. The
+  second is left out just if it has none (src/chart.stet and src/printout.stet).
 - **That's what is printed.** Apart from `--help`, a run that exits with 0 has printed the heading,
-  and then that chart and list, with just the stitches and rows that were asked for. It only returns
-  another code if the command line is refused or output is lost (src/main.stet).
+  and then that chart and its lists, with just the stitches and rows that were asked for. It only
+  returns another code if the command line is refused or output is lost (src/main.stet).
 
 **Where the proofs stop:**
 - The prover can't see inside a lock. So on several cores, the first and last points assume that the
@@ -102,7 +108,8 @@ once, set `STET_CORES=1`.
 - The reaction follows Gray-Scott's equations, dye spreads to just its neighbors, and the join gets
   its share of the starting drops.
 - Spots and mazes look like themselves, on hats from 64 by 20 to 120 by 60.
-- How the command line is read, and which ones are refused.
+- How the command line is read, and which ones are refused. No hat is refused for its size unless it
+  has over 2^48 stitches, and the largest that the tests grow is 1100 by 1000.
 - The heading, the key, the ruler, and the warning of a blank chart.
 
 **Checked at run time,** where a mistake would stop the program before it printed a wrong chart:

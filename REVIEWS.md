@@ -4,6 +4,8 @@
 No bug was found.
 
 ### For the owner to decide
+Both have since been settled, and NOTES.md has the rules.
+
 **Should strands follow the spiral that's really knitted?** The tool takes each row as a closed ring,
 but on the needles the yarn goes on from the end of one row into the next. So a strand that's over
 the limit can cross the join with no flag. In `hatchart 120 60 mazes --seed 2`, the contrast passes
