@@ -12,11 +12,18 @@ None.
    the chart or lies within a strand of the second list.
 4. The second list has each long strand that runs into another row once, with its true ends, yarn
    and length, and has nothing else.
-5. My hat has no seam: shifting the starting pattern just shifts the chart's symbols, flags and all.
+5. My hat has no seam: shifting the starting pattern just shifts the first chart's symbols, flags
+   and all. Catches are placed after the shift, so it may change them.
 6. The same seed gives the same symbols as it always has, exactly those that a plain
    stitch-by-stitch version gives, on any number of cores and however busy they are.
 7. The chart has just the stitches and rows that I asked for, and a flag never hides a stitch's color.
 8. On a hat of ordinary size, spots look like spots and mazes like mazes, and neither comes out blank.
+9. Knitted from the directions, no yarn passes behind more than my limit of uncaught stitches in
+   succession, even from one row into the next, and a strand within my limit has no catch.
+10. No catch sits directly above another unless every stitch that it could take was blocked, and the
+    totals count each one that does.
+11. The written rows and the working chart give exactly the first chart's colors, stitch for stitch,
+    and the same catches as each other.
 
 ## Other rules
 - A strand's length is the number of stitches that it passes behind. One that's exactly as long as
@@ -26,7 +33,14 @@ None.
   line, however many rows it covers. Totals have commas in their numbers, and lines don't.
 - If the second list has no strands, it's left out, total and all. If only it has any, the first
   list says "No strand within a row is longer than 7 stitches."
-- The first line of the output is the command that grows the same chart again.
+- The first line of the output is the command that grows the same chart again. It ends with
+  `--directions` if that was given.
+- Catches follow the needles, so stitches that are flagged across the join get none if their strands
+  on the needles are within the limit.
+- In a written row, each catch is a step of its own, even beside another. Every other step takes as
+  many stitches of one color as it can, up to a catch or the row's end.
+- The directions' totals have commas in their numbers, and written rows don't. A color's total
+  includes its catches.
 - The pattern repeats about every 10 stitches on any hat, and a stitch is taken to be square. Spots
   can die out on a very small hat, or a band of only a few rows. A chart of one color is still
   printed, with a warning on standard error, and the exit code is 0.
