@@ -1,10 +1,4 @@
-// Takes the rows from the brim up, each from stitch 1 on.
-fn chart_of(rows: [Str]) -> Chart {
-  Chart {
-    stitches: rows[0].size,
-    rows: rows.map(row => row.bytes.map(c => if c == '#' { Yarn.contrast } else { Yarn.main })),
-  }
-}
+import ./samples { Few, Length, Limit, chart_of, chart_of_runs }
 
 test "row 1 is at the bottom, stitch 1 is on the right, and flags keep their color" {
   chart = chart_of(["#..#..#.....", "##..#..#..##", "##..##..##.."])
@@ -74,23 +68,6 @@ test "the second list has commas in its total, and none in its lines" {
 
 expect chart_of(["..", ".."]).is_one_color() and chart_of(["##"]).is_one_color()
 expect not chart_of(["..", "##"]).is_one_color()
-
-type Few = Int where 1 <= it <= 6
-type Length = Int where 1 <= it <= 14
-type Limit = Int where 0 <= it <= 12
-
-// Knits runs of each color in turn, and fills up with the next color. Stitches that were drawn one
-// by one would seldom cover a row.
-fn chart_of_runs(stitches: Few, rows: Few, runs: [Length]) -> Chart {
-  var colors = "", yarn = "#", other = "."
-  for length in runs {
-    colors.add(yarn.repeat(length))
-    swap(edit yarn, edit other)
-  }
-
-  colors.add(yarn.repeat(stitches * rows))
-  chart_of(List.filled_by(rows, row => colors[row * stitches..(row + 1) * stitches]))
-}
 
 // Returns the first and last stitches of each stitch's run, all counted in knitting order.
 fn run_ends(chart: Chart) -> List<(Int, Int)> {

@@ -1,6 +1,8 @@
-// Starting patterns that several modules' tests use.
+// Starting patterns and charts that several modules' tests use.
 import random
+import ./chart { Chart }
 import ./dish { Cell, Dish, Hat }
+import ./pattern { Yarn }
 
 // Has any levels at all, including those that no seed leads to.
 pub fn noisy_dish(hat: Hat, seed: u64) -> Dish {
@@ -14,3 +16,28 @@ pub fn noisy_dish(hat: Hat, seed: u64) -> Dish {
 
 // Grown as mazes, from step 208 on this one swaps between two sets of levels.
 pub fn flickering_dish() -> Dish { dish.seeded(Hat { stitches: 9, rows: 4 }, 10) }
+
+// Takes the rows from the brim up, each from stitch 1 on.
+pub fn chart_of(rows: [Str]) -> Chart {
+  Chart {
+    stitches: rows[0].size,
+    rows: rows.map(row => row.bytes.map(c => if c == '#' { Yarn.contrast } else { Yarn.main })),
+  }
+}
+
+pub type Few = Int where 1 <= it <= 6
+pub type Length = Int where 1 <= it <= 14
+pub type Limit = Int where 0 <= it <= 12
+
+// Knits runs of each color in turn, and fills up with the next color. Stitches that were drawn one
+// by one would seldom cover a row.
+pub fn chart_of_runs(stitches: Few, rows: Few, runs: [Length]) -> Chart {
+  var colors = "", yarn = "#", other = "."
+  for length in runs {
+    colors.add(yarn.repeat(length))
+    swap(edit yarn, edit other)
+  }
+
+  colors.add(yarn.repeat(stitches * rows))
+  chart_of(List.filled_by(rows, row => colors[row * stitches..(row + 1) * stitches]))
+}
