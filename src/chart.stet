@@ -167,7 +167,7 @@ fn describe_crossing(strand: Strand, order: [Yarn], stitches: Count) -> Text {
 }
 
 // Marks stitch 1 and every tenth stitch. Each number begins at its tick.
-fn ruler(stitches: Size) -> (Text, Text) {
+pub fn ruler(stitches: Size) -> (Text, Text) {
   var numbers = "", ticks = ""
   for number in reverse 1..=stitches {
     if number % 10 == 0 or number == 1 {

@@ -4,6 +4,7 @@ import cores
 import io
 import ./bands { Job }
 import ./chart { Chart }
+import ./directions { Directions }
 import ./dish { Count, Hat }
 import ./pattern { Pattern }
 import ./plain
@@ -18,6 +19,8 @@ data Options {
   seed: u64 = 1,         // each seed grows a different chart
   steps: Size = 20_000,  // how long the pattern grows
   shift: Int = 0,        // move the pattern N stitches to the left, around the hat
+  // add a working chart and written rows that say where to catch the yarn, and totals
+  directions: Bool,
 } where rows <= (1 << 48) / stitches, "that many stitches can't fit in memory"
 
 Options is cli.Cli { stitches as "STITCHES", rows as "ROWS", pattern as "PATTERN" }
@@ -67,6 +70,11 @@ fn print_page(options: Options, knitted: Chart) {
     add(knitted.text(options.limit))
     add("\n")
     add(knitted.strand_list(options.limit))
+    if options.directions {
+      worked = Directions(knitted, options.limit)
+      add("\n")
+      add(worked.working_chart())
+    }
   })
 }
 
@@ -83,5 +91,6 @@ spec fn page(options: Options, knitted: Chart) -> [u8] {
 // The command that grows this chart again.
 fn heading(options: Options) -> Text {
   "hatchart {options.stitches} {options.rows} {options.pattern.name} --limit {options.limit}"
-    + " --seed {options.seed} --steps {options.steps} --shift {options.shift}\n"
+    + " --seed {options.seed} --steps {options.steps} --shift {options.shift}"
+    + if options.directions { " --directions\n" } else { "\n" }
 }

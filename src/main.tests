@@ -211,3 +211,27 @@ test "nothing follows the top row" with scenarios {
       """
   })
 }
+
+test "--directions only adds to the heading and to the end of the output" (
+  stitches: Stitches,
+  rows: Rows,
+  pattern: Pattern,
+  seed: u64,
+  limit: Size,
+) with scenarios {
+  with_tool(() => {
+    arguments = "{stitches} {rows} {pattern.name} --seed {seed} --steps 10 --limit {limit}"
+    (usual, ran) = (run_command(arguments), run_command("--directions {arguments}"))
+    (first_line, some(rest)) = usual.stdout.cut('\n') else panic("no heading")
+    expect ran.stdout.starts_with("{first_line} --directions\n{rest}\nWorking chart. ")
+    expect ran.exit_code == 0 and ran.stderr == usual.stderr
+  })
+}
+
+test "--help explains --directions, which takes no value" with scenarios {
+  with_tool(() => {
+    expect run_command("--help").stdout.contains("\n  --directions  add a working chart and ")
+    expect run_command("24 8 mazes --directions=yes").exit_code == 2
+    expect run_command("24 8 mazes --directions yes").exit_code == 2
+  })
+}

@@ -1,0 +1,58 @@
+// What a knitter works from: the chart's colors, with every catch placed.
+import ./catches
+import ./chart { Chart }
+import ./dish { Count }
+import ./pattern { Yarn }
+import ./spiral
+
+pub data Stitch { yarn: Yarn, is_catch: Bool }
+
+pub data Directions { stitches: Count, rows: List<List<Stitch>> }
+  where every row in rows { row.size == stitches }
+
+pub fn Directions.new(knitted: Chart, limit: Size) -> Directions {
+  stitches = knitted.stitches
+  caught = catches.place(spiral.knitting_order(knitted.rows, stitches), stitches, limit)
+  rows = List.filled_by(knitted.rows.size, index => {
+    with_catches(knitted.rows[index], caught.chunk(index, stitches))
+  })
+
+  Directions { stitches, rows }
+}
+
+fn with_catches(row: [Yarn], caught: [Bool]) -> List<Stitch> {
+  require caught.size == row.size
+
+  List.filled_by(row.size, at => Stitch { yarn: row[at], is_catch: caught[at] })
+}
+
+table symbol(yarn: Yarn, is_catch: Bool) -> u8 {
+  :main     | false => '.'
+  :main     | true  => 'o'
+  :contrast | false => '#'
+  :contrast | true  => 'X'
+}
+
+const key = """
+  Working chart. At a catch, knit the stitch and catch the other yarn behind it.
+    . main color (MC)       o main color, with a catch
+    # contrast color (CC)   X contrast color, with a catch
+
+
+  """
+
+pub fn Directions.working_chart(self) -> Text {
+  (numbers, ticks) = chart.ruler(@stitches)
+  var text = "{key}{numbers}\n{ticks}\n"
+  for index, row in reverse @rows {
+    add_symbols(edit text, row)
+    text.add(" {index + 1}\n")
+  }
+
+  text.add("{ticks}\n{numbers}\n")
+  text
+}
+
+fn add_symbols(edit text: Text, row: [Stitch]) {
+  for stitch in reverse row { text.push(symbol(stitch.yarn, stitch.is_catch)) }
+}
