@@ -7,6 +7,9 @@ import ./spiral
 
 pub data Stitch { yarn: Yarn, is_catch: Bool }
 
+// A written row's instruction to knit `count` stitches that are all alike.
+pub data Step { stitch: Stitch, count: Size }
+
 pub data Directions { stitches: Count, rows: List<List<Stitch>> }
   where every row in rows { row.size == stitches }
 
@@ -55,4 +58,33 @@ pub fn Directions.working_chart(self) -> Text {
 
 fn add_symbols(edit text: Text, row: [Stitch]) {
   for stitch in reverse row { text.push(symbol(stitch.yarn, stitch.is_catch)) }
+}
+
+pub fn Directions.written_rows(self) -> Text {
+  var text = ""
+  for index, row in @rows {
+    entries = steps(row).map(step => describe(step))
+    text.add("Row {index + 1}: {entries.join(", ")}\n")
+  }
+
+  text
+}
+
+// Each catch is a step of its own, and every other step is as long as it can be.
+pub fn steps(row: [Stitch]) -> List<Step> {
+  var found = List<Step>(), first: Size = 0
+  for last, stitch in row {
+    if not stitch.is_catch and last + 1 < row.size and row[last + 1] == stitch { continue }
+
+    found.push(Step { stitch, count: last + 1 - first })
+    first = last + 1
+  }
+
+  found
+}
+
+fn describe(step: Step) -> Text {
+  color = if step.stitch.yarn is :main { "MC" } else { "CC" }
+  remark = if step.stitch.is_catch { " (catch)" } else { "" }
+  "k{step.count} {color}{remark}"
 }

@@ -1,4 +1,4 @@
-import ./samples { chart_of }
+import ./samples { Few, Length, Limit, chart_of, chart_of_runs }
 
 test "the working chart has row 1 at the bottom, stitch 1 on the right, and catches in color" {
   directions = Directions(chart_of(["#..#..#.....", "##..#..#..##", "##..##..##.."]), 3)
@@ -16,4 +16,68 @@ test "the working chart has row 1 at the bottom, stitch 1 on the right, and catc
       10       1
 
     """
+}
+
+test "a step stops at a change of color, at a catch and at the row's end" {
+  expect Directions(chart_of(["##.....#", "##..##.."]), 3).written_rows() == """
+    Row 1: k2 CC, k2 MC, k1 MC (catch), k2 MC, k1 CC
+    Row 2: k2 CC, k2 MC, k2 CC, k2 MC
+
+    """
+}
+
+test "each catch is a step of its own, even beside another" {
+  expect Directions(chart_of(["##."]), 0).written_rows()
+    == "Row 1: k1 CC (catch), k1 CC (catch), k1 MC (catch)\n"
+}
+
+test "written rows have no commas in their numbers" {
+  expect Directions(chart_of([".".repeat(1200)]), 1200).written_rows() == "Row 1: k1200 MC\n"
+  tall = Directions(chart_of(List.filled(1200, "#"[..])), 1200)
+  expect tall.written_rows().ends_with("\nRow 1200: k1 CC\n")
+}
+
+// Returns the symbols of either printed chart, in knitting order.
+fn read_chart(text: Str) -> Text {
+  var symbols = ""
+  for line in reverse text.lines() {
+    (row, _) = line.cut(' ')
+    if row.bytes.all(c => ".-o#@X".has(c)) {
+      for c in reverse row.bytes { symbols.push(c) }
+    }
+  }
+
+  symbols
+}
+
+// Follows one written row, and returns what's knitted in the working chart's symbols.
+fn knit(written: Str) -> Text {
+  var symbols = ""
+  for step in written.split_text(", ") {
+    (amount, some(kind)) = step.cut(' ') else panic("a step has a color")
+    count = amount.trim_prefix("k").to_int() else panic("a step has a count")
+    at = ["MC", "MC (catch)", "CC", "CC (catch)"].find(kind) else panic("an unknown step")
+    symbols.add(".o#X"[at..at + 1].repeat(count))
+  }
+
+  symbols
+}
+
+test "the written rows knit the working chart, which has the first chart's colors" (
+  stitches: Few,
+  rows: Few,
+  runs: List<Length>,
+  limit: Limit,
+) {
+  knitted = chart_of_runs(stitches, rows, runs)
+  directions = Directions(knitted, limit)
+  (working, written) = (read_chart(directions.working_chart()), directions.written_rows())
+  expect working.replace("o", ".").replace("X", "#")
+    == read_chart(knitted.text(limit)).replace("-", ".").replace("@", "#")
+
+  expect written.lines().size == rows
+  for index, line in written.lines() {
+    row = line.strip_prefix("Row {index + 1}: ") else panic("a row is out of order")
+    expect knit(row) == working[index * stitches..(index + 1) * stitches]
+  }
 }

@@ -74,6 +74,8 @@ fn print_page(options: Options, knitted: Chart) {
       worked = Directions(knitted, options.limit)
       add("\n")
       add(worked.working_chart())
+      add("\n")
+      add(worked.written_rows())
     }
   })
 }
