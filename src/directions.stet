@@ -88,3 +88,31 @@ fn describe(step: Step) -> Text {
   remark = if step.stitch.is_catch { " (catch)" } else { "" }
   "k{step.count} {color}{remark}"
 }
+
+pub fn Directions.totals(self) -> Text {
+  main = @rows.sum(row => row.count(stitch => stitch.yarn is :main))
+  contrast = @rows.sum(row => row.count(stitch => stitch.yarn is :contrast))
+  caught = @rows.sum(row => row.count(stitch => stitch.is_catch))
+  stacked = @stacked_count()
+  remark = if stacked > 0 { " Stacked: {stacked.with_commas()}." } else { "" }
+  "Stitches: {main.with_commas()} MC, {contrast.with_commas()} CC."
+    + " Catches: {caught.with_commas()}.{remark}\n"
+}
+
+fn Directions.stacked_count(self) -> Int {
+  var count = 0
+  for index in 1..@rows.size { count += stacked_on(@rows[index - 1], @rows[index]) }
+
+  count
+}
+
+fn stacked_on(below: [Stitch], row: [Stitch]) -> Int {
+  require below.size == row.size
+
+  var count = 0
+  for at, stitch in row {
+    if stitch.is_catch and below[at].is_catch { count += 1 }
+  }
+
+  count
+}

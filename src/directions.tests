@@ -81,3 +81,44 @@ test "the written rows knit the working chart, which has the first chart's color
     expect knit(row) == working[index * stitches..(index + 1) * stitches]
   }
 }
+
+test "the totals have commas, and only mention stacked catches if there are any" {
+  row = ".".repeat(1100) + "#".repeat(600)
+  knitted = chart_of([row, row])
+  expect Directions(knitted, 1100).totals() == "Stitches: 2,200 MC, 1,200 CC. Catches: 0.\n"
+  expect Directions(knitted, 1099).totals() == "Stitches: 2,200 MC, 1,200 CC. Catches: 2.\n"
+  expect Directions(knitted, 0).totals()
+    == "Stitches: 2,200 MC, 1,200 CC. Catches: 3,400. Stacked: 1,700.\n"
+}
+
+test "the totals count what the working chart shows" (
+  stitches: Few,
+  rows: Few,
+  runs: List<Length>,
+) {
+  directions = Directions(chart_of_runs(stitches, rows, runs), each(0..4))
+  working = read_chart(directions.working_chart())
+  var stacked = 0
+  for at in stitches..working.size {
+    if "oX".has(working[at]) and "oX".has(working[at - stitches]) { stacked += 1 }
+  }
+
+  counts = [".o", "#X", "oX"].map(symbols => working.bytes.count(c => symbols.has(c)))
+  expect directions.totals()
+    == "Stitches: {counts[0]} MC, {counts[1]} CC. Catches: {counts[2]}."
+      + if stacked == 0 { "\n" } else { " Stacked: {stacked}.\n" }
+}
+
+test "as the hat is really knitted, each long strand is caught in time, and no short one is" (
+  stitches: Few,
+  rows: Few,
+  runs: List<Length>,
+  limit: Limit,
+) {
+  working = read_chart(Directions(chart_of_runs(stitches, rows, runs), limit).working_chart())
+  for uncaught in [".", "#"] { expect not working.contains(uncaught.repeat(limit + 1)) }
+
+  for run in working.bytes.chunks_by(c => c is '.' | 'o') {
+    if run.size <= limit { expect run.all(c => c is '.' | '#') }
+  }
+}

@@ -76,6 +76,8 @@ fn print_page(options: Options, knitted: Chart) {
       add(worked.working_chart())
       add("\n")
       add(worked.written_rows())
+      add("\n")
+      add(worked.totals())
     }
   })
 }
