@@ -235,3 +235,94 @@ test "--help explains --directions, which takes no value" with scenarios {
     expect run_command("24 8 mazes --directions yes").exit_code == 2
   })
 }
+
+// Returns what the command prints from the working chart's key on.
+fn printed_directions(arguments: Str) -> Text {
+  ran = run_command("{arguments} --directions")
+  expect ran.exit_code == 0
+  start = ran.stdout.find_bytes("Working chart.") else panic("no directions")
+  ran.stdout[start..]
+}
+
+test "a strand that's only too long as it runs into the next row is caught" with scenarios {
+  with_tool(() => {
+    expect printed_directions("24 8 mazes --seed 39") == """
+      Working chart. At a catch, knit the stitch and catch the other yarn behind it.
+        . main color (MC)       o main color, with a catch
+        # contrast color (CC)   X contrast color, with a catch
+
+          20        10       1
+          |         |        |
+      #.......#####.......#### 8
+      ##......######......#### 7
+      ###.....#######......### 6
+      ####.....#######.....### 5
+      #X###.....#######.....## 4
+      #####......#######.....# 3
+      ######......######...... 2
+      .#####.......#####...... 1
+          |         |        |
+          20        10       1
+
+      Row 1: k6 MC, k5 CC, k7 MC, k5 CC, k1 MC
+      Row 2: k6 MC, k6 CC, k6 MC, k6 CC
+      Row 3: k1 CC, k5 MC, k7 CC, k6 MC, k5 CC
+      Row 4: k2 CC, k5 MC, k7 CC, k5 MC, k3 CC, k1 CC (catch), k1 CC
+      Row 5: k3 CC, k5 MC, k7 CC, k5 MC, k4 CC
+      Row 6: k3 CC, k6 MC, k7 CC, k5 MC, k3 CC
+      Row 7: k4 CC, k6 MC, k6 CC, k6 MC, k2 CC
+      Row 8: k4 CC, k7 MC, k5 CC, k7 MC, k1 CC
+
+      Stitches: 94 MC, 98 CC. Catches: 1.
+
+      """
+  })
+}
+
+test "a chart of one color is caught from its first stitch to its last" with scenarios {
+  with_tool(() => {
+    expect printed_directions("5 3 spots --limit 4") == """
+      Working chart. At a catch, knit the stitch and catch the other yarn behind it.
+        . main color (MC)       o main color, with a catch
+        # contrast color (CC)   X contrast color, with a catch
+
+          1
+          |
+      ...o. 3
+      ..o.. 2
+      .o... 1
+          |
+          1
+
+      Row 1: k3 MC, k1 MC (catch), k1 MC
+      Row 2: k2 MC, k1 MC (catch), k2 MC
+      Row 3: k1 MC, k1 MC (catch), k3 MC
+
+      Stitches: 15 MC, 0 CC. Catches: 3.
+
+      """
+  })
+}
+
+test "with a limit of 0, every stitch is a catch" with scenarios {
+  with_tool(() => {
+    expect printed_directions("3 2 spots --limit 0") == """
+      Working chart. At a catch, knit the stitch and catch the other yarn behind it.
+        . main color (MC)       o main color, with a catch
+        # contrast color (CC)   X contrast color, with a catch
+
+        1
+        |
+      ooo 2
+      ooo 1
+        |
+        1
+
+      Row 1: k1 MC (catch), k1 MC (catch), k1 MC (catch)
+      Row 2: k1 MC (catch), k1 MC (catch), k1 MC (catch)
+
+      Stitches: 6 MC, 0 CC. Catches: 6. Stacked: 3.
+
+      """
+  })
+}

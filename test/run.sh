@@ -25,3 +25,13 @@ expect_checksum '1879644862 7610' 96 48 spots --steps 40001
 
 # Only memory limits a hat's size, and this one has over 2^20 stitches.
 expect_checksum '2820978784 1895850' 1100 1000 spots --steps 20
+
+# These are the owner's examples of directions.
+expect_checksum '3563088193 1675' 24 8 mazes --seed 39 --directions
+expect_checksum '1507028420 1493' 24 8 mazes --seed 39 --limit 8 --directions
+expect_checksum '1701051403 4540' 48 12 mazes --seed 3 --directions
+expect_checksum '4176889684 3169' 16 12 spots --seed 27 --limit 3 --shift 5 --directions
+expect_checksum '3200194584 1078' 5 3 spots --limit 4 --directions
+expect_checksum '2031620801 1001' 3 2 spots --limit 0 --directions
+expect_checksum '3010727700 2223' 12 6 mazes --seed 2 --limit 1 --directions
+expect_checksum '3680502401 11391' 80 24 spots --seed 2 --directions

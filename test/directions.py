@@ -1,0 +1,54 @@
+#!/usr/bin/env python3
+"""Works out whole hats' directions from their first charts, as a knitter would by hand."""
+import os
+import re
+import subprocess
+
+NAMES = {".": "MC", "o": "MC (catch)", "#": "CC", "X": "CC (catch)"}
+
+
+def place_catches(colors, stitches, limit):
+    """Returns the catches, and how many of them had no unblocked stitch to take."""
+    catches, stacked = set(), 0
+    for run in re.finditer(r"\.+|#+", colors):
+        rest = range(*run.span())
+        while len(rest) > limit:
+            aim = rest[(len(rest) + 1) // (len(rest) // (limit + 1) + 1) - 1]
+            unblocked = [at for at in rest[: limit + 1] if at - stitches not in catches]
+            taken = min(unblocked, key=lambda at: (abs(at - aim), -at), default=aim)
+            catches.add(taken)
+            stacked += not unblocked
+            rest = range(taken + 1, rest.stop)
+    return catches, stacked
+
+
+def check(stitches, rows, limit, options):
+    arguments = f"{stitches} {rows} {options} --limit {limit} --directions".split()
+    text = subprocess.check_output([os.environ["PROGRAM"], *arguments], text=True)
+    _, _, first_chart, *_, working_chart, written_rows, totals = text.split("\n\n")
+    lines = first_chart.split("\n")
+    colors = "".join(line[:stitches] for line in lines[2:-2])[::-1]
+    colors = colors.replace("-", ".").replace("@", "#")
+    assert len(colors) == stitches * rows
+
+    catches, stacked = place_catches(colors, stitches, limit)
+    symbols = "".join("oX"[c == "#"] if at in catches else c for at, c in enumerate(colors))
+    charted, written = [], []
+    for row, marks in enumerate(re.findall("." * stitches, symbols), 1):
+        steps = [f"k{len(step)} {NAMES[step[0]]}" for step in re.findall(r"\.+|#+|o|X", marks)]
+        charted.insert(0, f"{marks[::-1]} {row}")
+        written.append(f"Row {row}: {', '.join(steps)}")
+
+    assert working_chart.split("\n") == lines[:2] + charted + lines[-2:], arguments
+    assert written_rows.split("\n") == written, arguments
+    counts = f"{colors.count('.'):,} MC, {colors.count('#'):,} CC. Catches: {len(catches):,}."
+    remark = f" Stacked: {stacked:,}." if stacked else ""
+    assert totals == f"Stitches: {counts}{remark}\n", arguments
+
+
+for pattern in ["spots", "mazes"]:
+    for limit in [0, 1, 2, 3, 7, 20, 119, 120]:
+        for shift in [0, 67]:
+            check(120, 60, limit, f"{pattern} --shift {shift}")
+
+check(1100, 1000, 7, "spots --steps 20")
