@@ -6,13 +6,13 @@ import ./pattern { Yarn }
 import ./strands { Strand, is_in_long_run }
 
 // The `length` stitches from `first` on are all one color.
-spec fn is_run(order: [Yarn], first: Int, length: Int) -> Bool {
+pub spec fn is_run(order: [Yarn], first: Int, length: Int) -> Bool {
   0 <= first < first + length <= order.size
     and every at in first..first + length { order[at] == order[first] }
 }
 
 // A strand is a whole run, which can't be stretched at either end.
-spec fn is_strand(order: [Yarn], first: Int, length: Int) -> Bool {
+pub spec fn is_strand(order: [Yarn], first: Int, length: Int) -> Bool {
   is_run(order, first, length)
     and (first == 0 or order[first - 1] != order[first])
     and (first + length == order.size or order[first + length] != order[first])
@@ -129,7 +129,7 @@ pub proof fn hides_no_strand(
 }
 
 // Every run is part of a strand, which is found by stretching the run at both ends.
-spec fn strand_around(order: [Yarn], first: Int, length: Int) -> (Int, Int) {
+pub spec fn strand_around(order: [Yarn], first: Int, length: Int) -> (Int, Int) {
   require is_run(order, first, length)
   decreases order.size - length
   claim is_strand(order, result.0, result.1)
