@@ -22,6 +22,11 @@ pub fn place(order: [Yarn], stitches: Count, limit: Size) -> List<Bool> {
     }
   }
 
+  // Each catch is where the three steps put it.
+  claim every at in 0..order.size {
+    if result[at] { is_next_catch(order, result[..at], stitches, limit) }
+  }
+
   var caught = List.filled(order.size, false), first: Size = 0
   for last, yarn in order {
     // The strand that's being knitted began at `first`, and just those before it are dealt with.
@@ -41,9 +46,16 @@ pub fn place(order: [Yarn], stitches: Count, limit: Size) -> List<Bool> {
       }
     }
 
+    invariant every at in 0..first {
+      if caught[at] { is_next_catch(order, caught[..at], stitches, limit) }
+    }
+
     if last + 1 < order.size and order[last + 1] == yarn { continue }
 
+    spec before = caught
     catch_strand(edit caught, first, last + 1, stitches, limit)
+    prove every at in 0..first { caught[..at] == before[..at] }
+    prove is_strand(order, first, last + 1 - first)
     first = last + 1
   }
 
@@ -52,11 +64,15 @@ pub fn place(order: [Yarn], stitches: Count, limit: Size) -> List<Bool> {
 
 fn catch_strand(edit caught: [Bool], first: Size, end: Size, stitches: Count, limit: Size) {
   require first <= end <= caught.size
+  proved require not has_catch(caught, first, end)
   claim every at in 0..caught.size {
     if at < first or at >= end or end - first <= limit { caught[at] == (old caught)[at] }
   }
 
   claim every start in first..end - limit { has_catch(caught, start, start + limit + 1) }
+  claim every at in first..end {
+    if caught[at] { follows_steps(caught[..at], first, end, stitches, limit) }
+  }
 
   var rest = first
   while end - rest > limit {
@@ -66,9 +82,17 @@ fn catch_strand(edit caught: [Bool], first: Size, end: Size, stitches: Count, li
     }
 
     invariant every start in first..rest { has_catch(caught, start, start + limit + 1) }
+    invariant every at in first..rest {
+      if caught[at] { follows_steps(caught[..at], first, end, stitches, limit) }
+    }
 
+    invariant rest == first or caught[rest - 1]
+
+    spec before = caught
     at = next_catch(caught, rest, end, stitches, limit)
     caught[at] = true
+    prove every earlier in 0..=at { caught[..earlier] == before[..earlier] }
+    prove follows_steps(caught[..at], first, end, stitches, limit)
     rest = at + 1
   }
 }
@@ -76,7 +100,9 @@ fn catch_strand(edit caught: [Bool], first: Size, end: Size, stitches: Count, li
 // The stitches in `rest..end` are what's left of a strand after its last catch.
 fn next_catch(caught: [Bool], rest: Size, end: Size, stitches: Count, limit: Size) -> Size {
   require end - rest > limit, end <= caught.size
+  proved require not has_catch(caught, rest, end)
   claim rest <= result <= rest + limit
+  claim is_chosen(caught[..result], rest, end - rest, stitches, limit)
 
   needed = (end - rest) / (limit + 1)
   aim = rest + (end - rest + 1) / (needed + 1) - 1
@@ -86,10 +112,22 @@ fn next_catch(caught: [Bool], rest: Size, end: Size, stitches: Count, limit: Siz
 // In a tie, returns the later stitch.
 fn nearest_unblocked(caught: [Bool], first: Size, end: Size, aim: Size, stitches: Count) -> Size? {
   require end <= caught.size
-  claim if result is some(at) { first <= at < end }
+  claim if result is some(at) { first <= at < end and not is_blocked(caught, at, stitches) }
+  claim every other in first..end {
+    is_blocked(caught, other, stitches) or (result is some(at) and is_as_good(at, other, aim))
+  }
 
   var nearest: Size? = none
   for at in first..end {
+    invariant if nearest is some(best) {
+      first <= best < at and not is_blocked(caught, best, stitches)
+    }
+
+    invariant every other in first..at {
+      is_blocked(caught, other, stitches)
+        or (nearest is some(best) and is_as_good(best, other, aim))
+    }
+
     if at >= stitches and caught[at - stitches] { continue }
     if nearest is some(earlier) and aim - earlier < at - aim { break }
 
@@ -101,4 +139,62 @@ fn nearest_unblocked(caught: [Bool], first: Size, end: Size, aim: Size, stitches
 
 spec fn has_catch(caught: [Bool], first: Int, end: Int) -> Bool {
   any at in 0..caught.size { first <= at < end and caught[at] }
+}
+
+spec fn is_blocked(caught: [Bool], at: Int, stitches: Count) -> Bool {
+  0 <= at - stitches < caught.size and caught[at - stitches]
+}
+
+// The next three functions each judge one stitch, and `earlier` has all the stitches before it.
+spec fn is_next_catch(order: [Yarn], earlier: [Bool], stitches: Count, limit: Size) -> Bool {
+  any first in 0..=earlier.size {
+    any end in earlier.size + 1..=order.size {
+      is_strand(order, first, end - first) and follows_steps(earlier, first, end, stitches, limit)
+    }
+  }
+}
+
+// It's chosen from what's left of the strand `first..end` after that strand's last catch.
+spec fn follows_steps(earlier: [Bool], first: Int, end: Int, stitches: Count, limit: Size) -> Bool {
+  any rest in first..=earlier.size {
+    (rest == first or earlier.get(rest - 1) == true)
+      and not has_catch(earlier, rest, earlier.size)
+      and is_chosen(earlier, rest, end - rest, stitches, limit)
+  }
+}
+
+// The three steps in README.md choose it from the `left` stitches that begin at `rest`.
+spec fn is_chosen(earlier: [Bool], rest: Int, left: Int, stitches: Count, limit: Size) -> Bool {
+  at = earlier.size
+  if left <= limit or at > rest + limit { return false }
+
+  aim = rest - 1 + (left + 1) / (left / (limit + 1) + 1)
+  if is_blocked(earlier, at, stitches) {
+    at == aim and every other in rest..=rest + limit { is_blocked(earlier, other, stitches) }
+  } else {
+    every other in rest..=rest + limit {
+      is_blocked(earlier, other, stitches) or is_as_good(at, other, aim)
+    }
+  }
+}
+
+spec fn is_as_good(at: Int, other: Int, aim: Int) -> Bool {
+  (near, far) = (max(at - aim, aim - at), max(other - aim, aim - other))
+  near < far or (near == far and at >= other)
+}
+
+// A catch is only stacked if every stitch that could have taken it is above a catch too. Those are
+// the first `limit + 1` from `rest`, where its strand begins or goes on after the catch before.
+pub proof fn stacks_only_if_forced(order: [Yarn], stitches: Count, limit: Size, at: Size) {
+  require at < order.size
+
+  spec caught = place(order, stitches, limit)
+  claim if caught[at] and is_blocked(caught, at, stitches) {
+    any rest in max(at - limit, 0)..=at {
+      is_run(order, rest, limit + 1)
+        and (rest == 0 or order[rest - 1] != order[rest] or caught[rest - 1])
+        and not has_catch(caught, rest, at)
+        and every other in rest..=rest + limit { is_blocked(caught, other, stitches) }
+    }
+  }
 }
