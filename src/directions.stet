@@ -3,6 +3,7 @@ import ./catches
 import ./chart { Chart }
 import ./dish { Count }
 import ./pattern { Yarn }
+import ./printout
 import ./spiral
 
 pub data Stitch { yarn: Yarn, is_catch: Bool }
@@ -14,6 +15,18 @@ pub data Directions { stitches: Count, rows: List<List<Stitch>> }
   where every row in rows { row.size == stitches }
 
 pub fn Directions.new(knitted: Chart, limit: Size) -> Directions {
+  spec order = spiral.knitting_order(knitted.rows, knitted.stitches)
+  spec placed = catches.place(order, knitted.stitches, limit)
+  claim result.stitches == knitted.stitches, result.rows.size == knitted.rows.size
+
+  // Each stitch keeps its color, and is a catch just if one was placed there.
+  claim every index, row in result.rows {
+    every at, stitch in row {
+      stitch.yarn == knitted.rows[index][at]
+        and stitch.is_catch == placed[index * knitted.stitches + at]
+    }
+  }
+
   stitches = knitted.stitches
   caught = catches.place(spiral.knitting_order(knitted.rows, stitches), stitches, limit)
   rows = List.filled_by(knitted.rows.size, index => {
@@ -45,9 +58,19 @@ const key = """
   """
 
 pub fn Directions.working_chart(self) -> Text {
+  spec marks = chart.ruler(@stitches)
+  claim result
+    == key
+      + "{marks.0}\n{marks.1}\n"
+      + printout.working_lines_from(@rows, 0)
+      + "{marks.1}\n{marks.0}\n"
+
   (numbers, ticks) = chart.ruler(@stitches)
   var text = "{key}{numbers}\n{ticks}\n"
+  spec head = text
   for index, row in reverse @rows {
+    invariant text == head + printout.working_lines_from(@rows, index)
+
     add_symbols(edit text, row)
     text.add(" {index + 1}\n")
   }
@@ -57,12 +80,22 @@ pub fn Directions.working_chart(self) -> Text {
 }
 
 fn add_symbols(edit text: Text, row: [Stitch]) {
-  for stitch in reverse row { text.push(symbol(stitch.yarn, stitch.is_catch)) }
+  claim text == old text + printout.working_symbols(row)
+
+  for at, stitch in reverse row {
+    invariant text == old text + printout.working_symbols(row)[..row.size - at]
+
+    text.push(symbol(stitch.yarn, stitch.is_catch))
+  }
 }
 
 pub fn Directions.written_rows(self) -> Text {
+  claim result == printout.written_rows(@rows, @rows.size)
+
   var text = ""
   for index, row in @rows {
+    invariant text == printout.written_rows(@rows, index)
+
     entries = steps(row).map(step => describe(step))
     text.add("Row {index + 1}: {entries.join(", ")}\n")
   }
@@ -72,8 +105,28 @@ pub fn Directions.written_rows(self) -> Text {
 
 // Each catch is a step of its own, and every other step is as long as it can be.
 pub fn steps(row: [Stitch]) -> List<Step> {
+  claim never panics
+  claim terminates
+  claim knitted_from(result) == row
+  claim every step in result {
+    if step.stitch.is_catch { step.count == 1 } else { step.count >= 1 }
+  }
+
+  claim every i in 1..result.size {
+    result[i].stitch.is_catch or result[i].stitch != result[i - 1].stitch
+  }
+
   var found = List<Step>(), first: Size = 0
   for last, stitch in row {
+    invariant first <= last, knitted_from(found) == row[..first]
+    invariant every at in first..last {
+      last < row.size and row[at] == row[last] and not row[at].is_catch
+    }
+
+    invariant if found.last() is some(step) and first < row.size {
+      step.stitch.is_catch or step.stitch != row[first]
+    }
+
     if not stitch.is_catch and last + 1 < row.size and row[last + 1] == stitch { continue }
 
     found.push(Step { stitch, count: last + 1 - first })
@@ -83,13 +136,22 @@ pub fn steps(row: [Stitch]) -> List<Step> {
   found
 }
 
+// What a knitter gets by following the steps.
+spec fn knitted_from(written: [Step]) -> [Stitch] {
+  written.flat_map(step => range_list(0, step.count).map(_ => step.stitch))
+}
+
 fn describe(step: Step) -> Text {
+  claim result == printout.step_entry(step)
+
   color = if step.stitch.yarn is :main { "MC" } else { "CC" }
   remark = if step.stitch.is_catch { " (catch)" } else { "" }
   "k{step.count} {color}{remark}"
 }
 
 pub fn Directions.totals(self) -> Text {
+  claim result == printout.totals(@rows)
+
   main = @rows.sum(row => row.count(stitch => stitch.yarn is :main))
   contrast = @rows.sum(row => row.count(stitch => stitch.yarn is :contrast))
   caught = @rows.sum(row => row.count(stitch => stitch.is_catch))
@@ -100,17 +162,26 @@ pub fn Directions.totals(self) -> Text {
 }
 
 fn Directions.stacked_count(self) -> Int {
+  claim result == printout.stacked_count(@rows, @rows.size)
+
   var count = 0
-  for index in 1..@rows.size { count += stacked_on(@rows[index - 1], @rows[index]) }
+  for index in 1..@rows.size {
+    invariant count == printout.stacked_count(@rows, index)
+
+    count += stacked_on(@rows[index - 1], @rows[index])
+  }
 
   count
 }
 
 fn stacked_on(below: [Stitch], row: [Stitch]) -> Int {
   require below.size == row.size
+  claim result == printout.stacked_on(below, row, row.size)
 
   var count = 0
   for at, stitch in row {
+    invariant count == printout.stacked_on(below, row, at)
+
     if stitch.is_catch and below[at].is_catch { count += 1 }
   }
 

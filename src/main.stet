@@ -65,20 +65,28 @@ fn print_page(options: Options, knitted: Chart) {
   // It only fails if standard output says that something was lost.
   claim if fails { Stdout.flush returned :failed(_) }
 
+  print_chart(options, knitted)
+  if options.directions { print_directions(Directions(knitted, options.limit)) }
+}
+
+fn print_chart(options: Options, knitted: Chart) {
+  claim if succeeds { io.printed() == chart_text(options, knitted) }
+
   io.with_stdout(add => {
     add("{heading(options)}\n")
     add(knitted.text(options.limit))
     add("\n")
     add(knitted.strand_list(options.limit))
-    if options.directions {
-      worked = Directions(knitted, options.limit)
-      add("\n")
-      add(worked.working_chart())
-      add("\n")
-      add(worked.written_rows())
-      add("\n")
-      add(worked.totals())
-    }
+  })
+}
+
+fn print_directions(worked: Directions) {
+  claim if succeeds { io.printed() == directions_text(worked) }
+
+  io.with_stdout(add => {
+    add("\n{worked.working_chart()}\n")
+    add(worked.written_rows())
+    add("\n{worked.totals()}")
   })
 }
 
@@ -89,7 +97,20 @@ fn plain_chart(options: Options) -> Chart {
 }
 
 spec fn page(options: Options, knitted: Chart) -> [u8] {
+  chart_text(options, knitted)
+    + if options.directions { directions_text(Directions(knitted, options.limit)) } else { [] }
+}
+
+spec fn chart_text(options: Options, knitted: Chart) -> [u8] {
+  opaque
+
   heading(options) + "\n" + knitted.text(options.limit) + "\n" + knitted.strand_list(options.limit)
+}
+
+spec fn directions_text(worked: Directions) -> [u8] {
+  opaque
+
+  "\n" + worked.working_chart() + "\n" + worked.written_rows() + "\n" + worked.totals()
 }
 
 // The command that grows this chart again.

@@ -1,4 +1,5 @@
 // What has to be printed, in a knitter's terms. Only claims use it.
+import ./directions { Step, Stitch, steps }
 import ./dish { Count, wrapped }
 import ./pattern { Yarn }
 import ./strands { Strand, is_in_long_run, long_strands }
@@ -150,4 +151,79 @@ pub spec fn crossing_entry(strand: Strand, order: [Yarn], stitches: Count) -> [u
 // The row and the stitch that a knitter is at, after knitting `done` stitches.
 spec fn place(done: Int, stitches: Count) -> [u8] {
   signed_decimal(done / stitches + 1) + " stitch " + signed_decimal(done % stitches + 1)
+}
+
+// The working chart's lines, from the top row down to the one at index `lowest`.
+pub spec fn working_lines_from(rows: [List<Stitch>], lowest: Int) -> [u8] {
+  require lowest >= 0
+  decreases rows.size - lowest
+
+  if lowest >= rows.size { return [] }
+  working_lines_from(rows, lowest + 1)
+    + working_symbols(rows[lowest])
+    + " "
+    + signed_decimal(lowest + 1)
+    + "\n"
+}
+
+// A row of the working chart, with stitch 1 on the right.
+pub spec fn working_symbols(row: [Stitch]) -> [u8] {
+  opaque
+
+  claim result.size == row.size
+  claim every column in 0..row.size { result[column] == working_symbol(row[row.size - 1 - column]) }
+
+  row.reversed().map(stitch => working_symbol(stitch))
+}
+
+spec fn working_symbol(stitch: Stitch) -> u8 {
+  if stitch.is_catch {
+    if stitch.yarn is :main { 'o' } else { 'X' }
+  } else {
+    if stitch.yarn is :main { '.' } else { '#' }
+  }
+}
+
+// A line for each of the first `end` rows.
+pub spec fn written_rows(rows: [List<Stitch>], end: Int) -> [u8] {
+  require end <= rows.size
+
+  if end <= 0 { return [] }
+  entries = steps(rows[end - 1]).map(step => step_entry(step))
+  written_rows(rows, end - 1) + "Row " + signed_decimal(end) + ": " + entries.join(", ") + "\n"
+}
+
+pub spec fn step_entry(step: Step) -> [u8] {
+  opaque
+
+  "k"
+    + signed_decimal(step.count)
+    + (if step.stitch.yarn is :contrast { " CC" } else { " MC" })
+    + (if step.stitch.is_catch { " (catch)" } else { "" })
+}
+
+pub spec fn totals(rows: [List<Stitch>]) -> [u8] {
+  stacked = stacked_count(rows, rows.size)
+  "Stitches: "
+    + decimal_with_commas(rows.sum(row => row.count(stitch => stitch.yarn is :main)))
+    + " MC, "
+    + decimal_with_commas(rows.sum(row => row.count(stitch => stitch.yarn is :contrast)))
+    + " CC. Catches: "
+    + decimal_with_commas(rows.sum(row => row.count(stitch => stitch.is_catch)))
+    + (if stacked == 0 { [] } else { ". Stacked: " + decimal_with_commas(stacked) })
+    + ".\n"
+}
+
+// The catches in the first `end` rows that sit directly above another.
+pub spec fn stacked_count(rows: [List<Stitch>], end: Int) -> Int {
+  require end <= max(rows.size, 1)
+  claim result >= 0
+
+  if end <= 1 { return 0 }
+  stacked_count(rows, end - 1) + stacked_on(rows[end - 2], rows[end - 1], rows[end - 1].size)
+}
+
+// How many of the first `end` stitches are catches in both rows.
+pub spec fn stacked_on(below: [Stitch], row: [Stitch], end: Int) -> Int {
+  range_list(0, end).count(at => row.get(at)?.is_catch == true and below.get(at)?.is_catch == true)
 }
