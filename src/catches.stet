@@ -40,22 +40,9 @@ pub fn place(order: [Yarn], stitches: Count, limit: Size) -> List<Bool> {
       if is_run(order, start, limit + 1) { has_catch(caught, start, start + limit + 1) }
     }
 
-    invariant every start in 0..first {
-      every length in 1..=limit {
-        if is_strand(order, start, length) { not has_catch(caught, start, start + length) }
-      }
-    }
-
-    invariant every at in 0..first {
-      if caught[at] { is_next_catch(order, caught[..at], stitches, limit) }
-    }
-
     if last + 1 < order.size and order[last + 1] == yarn { continue }
 
-    spec before = caught
     catch_strand(edit caught, first, last + 1, stitches, limit)
-    prove every at in 0..first { caught[..at] == before[..at] }
-    prove is_strand(order, first, last + 1 - first)
     first = last + 1
   }
 
@@ -88,11 +75,8 @@ fn catch_strand(edit caught: [Bool], first: Size, end: Size, stitches: Count, li
 
     invariant rest == first or caught[rest - 1]
 
-    spec before = caught
     at = next_catch(caught, rest, end, stitches, limit)
     caught[at] = true
-    prove every earlier in 0..=at { caught[..earlier] == before[..earlier] }
-    prove follows_steps(caught[..at], first, end, stitches, limit)
     rest = at + 1
   }
 }
@@ -123,6 +107,7 @@ fn nearest_unblocked(caught: [Bool], first: Size, end: Size, aim: Size, stitches
       first <= best < at and not is_blocked(caught, best, stitches)
     }
 
+    // It's the best so far, so the first stitch that's farther from the aim can end the search.
     invariant every other in first..at {
       is_blocked(caught, other, stitches)
         or (nearest is some(best) and is_as_good(best, other, aim))

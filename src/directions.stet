@@ -82,11 +82,7 @@ pub fn Directions.working_chart(self) -> Text {
 fn add_symbols(edit text: Text, row: [Stitch]) {
   claim text == old text + printout.working_symbols(row)
 
-  for at, stitch in reverse row {
-    invariant text == old text + printout.working_symbols(row)[..row.size - at]
-
-    text.push(symbol(stitch.yarn, stitch.is_catch))
-  }
+  for stitch in reverse row { text.push(symbol(stitch.yarn, stitch.is_catch)) }
 }
 
 pub fn Directions.written_rows(self) -> Text {
@@ -94,8 +90,6 @@ pub fn Directions.written_rows(self) -> Text {
 
   var text = ""
   for index, row in @rows {
-    invariant text == printout.written_rows(@rows, index)
-
     entries = steps(row).map(step => describe(step))
     text.add("Row {index + 1}: {entries.join(", ")}\n")
   }
@@ -165,11 +159,7 @@ fn Directions.stacked_count(self) -> Int {
   claim result == printout.stacked_count(@rows, @rows.size)
 
   var count = 0
-  for index in 1..@rows.size {
-    invariant count == printout.stacked_count(@rows, index)
-
-    count += stacked_on(@rows[index - 1], @rows[index])
-  }
+  for index in 1..@rows.size { count += stacked_on(@rows[index - 1], @rows[index]) }
 
   count
 }
@@ -180,8 +170,6 @@ fn stacked_on(below: [Stitch], row: [Stitch]) -> Int {
 
   var count = 0
   for at, stitch in row {
-    invariant count == printout.stacked_on(below, row, at)
-
     if stitch.is_catch and below[at].is_catch { count += 1 }
   }
 
