@@ -52,6 +52,48 @@ moves the flags, but it may add strands to the second list, or take some away.
 | `--seed N` | 1 | Chooses the starting pattern. The same seed always gives the same chart |
 | `--steps N` | 20000 | Says how long the pattern grows |
 | `--shift N` | 0 | Moves the pattern N stitches to the left, to choose what falls on the join |
+| `--directions` | | Adds a working chart, written rows and totals, with every catch placed |
+
+## Directions to knit from
+The lists say which strands to catch, and `--directions` says where. A catch is a stitch that's
+knitted in its own color, with the other yarn caught behind it. After its usual output,
+`hatchart 24 8 mazes --seed 39 --directions` prints a second key, and then this:
+
+        20        10       1
+        |         |        |
+    #.......#####.......#### 8
+    ##......######......#### 7
+    ###.....#######......### 6
+    ####.....#######.....### 5
+    #X###.....#######.....## 4
+    #####......#######.....# 3
+    ######......######...... 2
+    .#####.......#####...... 1
+        |         |        |
+        20        10       1
+
+    Row 1: k6 MC, k5 CC, k7 MC, k5 CC, k1 MC
+    …
+    Row 4: k2 CC, k5 MC, k7 CC, k5 MC, k3 CC, k1 CC (catch), k1 CC
+    …
+
+    Stitches: 94 MC, 98 CC. Catches: 1.
+
+The working chart has `.` for the main color (MC) and `#` for the contrast (CC), which become `o`
+and `X` at a catch. Each written row begins at stitch 1.
+
+Catches follow the needles. They're placed in knitting order, in every whole run of one color,
+within a row or across rows. Let R be the run's stitches after its last catch, or all of them if it
+has none yet. While R is over the limit, another catch is added:
+1. **Space them evenly.** N is R / (limit + 1), and the aim is stitch (R + 1) / (N + 1) of those R,
+   counting from 1. Both are rounded down. With limit 7, that's the 4th of 8, or the 7th of 20.
+2. **Don't stack them,** since stacked catches show through. A stitch is blocked if the one just
+   below it is a catch. Of the first limit + 1 of the R stitches, the catch takes the unblocked one
+   that's nearest the aim, even in another row. In a tie, it takes the later one.
+3. If all of those are blocked, it takes the aim anyway. The totals then end with the number of such
+   catches, as in `Stacked: 3.`
+
+With limit 0, every stitch is a catch. Catches are placed after `--shift`, so it may change them.
 
 ## How it grows
 It runs Gray-Scott reaction and diffusion with one cell for each stitch. The sides are joined, and
@@ -72,8 +114,8 @@ once, set `STET_CORES=1`.
   however the hat is cut and whenever they give up, given the assumption below (src/bands.stet).
 - **The hat is never cut too thin.** Each band has all the rows that its neighbors need from it, on
   any number of cores (src/plan.stet).
-- **The hat has no seam.** Shifting the starting pattern just shifts the plain version's printed
-  symbols, flags and all (src/seam.stet).
+- **The hat has no seam.** Shifting the starting pattern just shifts the symbols of the plain
+  version's first chart, flags and all (src/seam.stet).
 - **Every strand that's longer than the limit is found,** including those that cross the join,
   taking each row as a closed ring. Each is found once, with its true place and length, and nothing
   else is (src/strands.stet).
@@ -88,9 +130,19 @@ once, set `STET_CORES=1`.
 - **The lists are right.** Each has just the strands that were found for it, with their rows, the
   carried yarn, their first and last stitches and their lengths, and its total is their number. The
   second is left out just if it has none (src/chart.stet and src/printout.stet).
+- **Every long strand is caught in time.** In knitting order, no yarn passes behind more than the
+  limit of uncaught stitches in succession, and a strand within the limit has no catch
+  (src/catches.stet).
+- **Each catch is where the three steps put it.** So it's only stacked if every stitch that step 2
+  could take is blocked (src/catches.stet).
+- **The directions agree with the chart.** The working chart and the written rows both have the
+  first chart's colors, stitch for stitch, and just those catches. Each catch is a step of its own,
+  and every other step is as long as it can be. The totals count each color's stitches, the catches,
+  and those that sit directly above another (src/directions.stet and src/printout.stet).
 - **That's what is printed.** Apart from `--help`, a run that exits with 0 has printed the heading,
-  and then that chart and its lists, with just the stitches and rows that were asked for. It only
-  returns another code if the command line is refused or output is lost (src/main.stet).
+  that chart and its lists, with just the stitches and rows that were asked for, and then its
+  directions if `--directions` was given. It only returns another code if the command line is
+  refused or output is lost (src/main.stet).
 
 **Where the proofs stop:**
 - The prover can't see inside a lock. So on several cores, the first and last points assume that the
@@ -99,18 +151,19 @@ once, set `STET_CORES=1`.
 - They're about runs that finish. They don't rule out a run that hangs, runs out of memory or is
   stopped by a check below, and they don't say that any repeat is ever skipped.
 - The plain version uses the tool's own starting pattern and presets, including the levels of dye
-  that make each color. The heading, the key and the ruler are taken as they come.
+  that make each color. The heading, the keys and the ruler are taken as they come.
 
 **Only tested:**
 - The bands finish, in any order and on real threads, and a pattern that has settled is skipped.
 - The built program, with its vector instructions and threads, prints what the plain version does
-  on whole hats (test/plain.stet), and old seeds still give the same charts (test/run.sh).
+  on whole hats (test/plain.stet), and old seeds still give the same charts (test/run.sh). Its
+  directions are those that a separate script works out from the first chart (test/directions.py).
 - The reaction follows Gray-Scott's equations, dye spreads to just its neighbors, and the join gets
   its share of the starting drops.
 - Spots and mazes look like themselves, on hats from 64 by 20 to 120 by 60.
 - How the command line is read, and which ones are refused. No hat is refused for its size unless it
   has over 2^48 stitches, and the largest that the tests grow is 1100 by 1000.
-- The heading, the key, the ruler, and the warning of a blank chart.
+- The heading, the keys, the ruler, and the warning of a blank chart.
 
 **Checked at run time,** where a mistake would stop the program before it printed a wrong chart:
 - A margin gets the right rows at the right step, and is filled again before each round.
