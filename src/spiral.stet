@@ -129,7 +129,7 @@ pub proof fn hides_no_strand(
 }
 
 // Every run is part of a strand, which is found by stretching the run at both ends.
-pub spec fn strand_around(order: [Yarn], first: Int, length: Int) -> (Int, Int) {
+spec fn strand_around(order: [Yarn], first: Int, length: Int) -> (Int, Int) {
   require is_run(order, first, length)
   decreases order.size - length
   claim is_strand(order, result.0, result.1)
