@@ -1,7 +1,12 @@
 # Notes
 
 ## Open questions about the spec
-None.
+**Where should `--jogless` put a catch that can't go on stitch 2?** The ticket moves every catch from
+stitch 1 to stitch 2. For about two in five on a 120 by 60 hat, that would carry the yarn past the
+limit (rule 9) or stack the catch needlessly (rule 10). Those rules win, so such a catch takes the
+nearest other stitch that keeps them, usually the last of the row before. In
+`24 8 mazes --seed 2 --directions --jogless`, row 5's goes to row 4 stitch 24. The alternative is to
+leave it on stitch 1, but then over half of those hats would still have a catch there.
 
 ## Rules that must always hold
 1. Taking each row as a ring, every strand that's longer than my limit is flagged, even if it
@@ -24,6 +29,9 @@ None.
     totals count each one that does.
 11. The written rows and the working chart give exactly the first chart's colors, stitch for stitch,
     and the same catches as each other.
+12. `--jogless` changes no stitch's color, no flag and neither list of strands.
+13. With `--jogless`, every catch that's knitted before the hat's first catch on a stitch 1 stays
+    where it is without it. So a hat with none there keeps all its catches.
 
 ## Other rules
 - A strand's length is the number of stitches that it passes behind. One that's exactly as long as
@@ -34,7 +42,11 @@ None.
 - If the second list has no strands, it's left out, total and all. If only it has any, the first
   list says "No strand within a row is longer than 7 stitches."
 - The first line of the output is the command that grows the same chart again. It ends with
-  `--directions` if that was given.
+  `--directions` if that was given, and then `--jogless` if that was.
+- With `--jogless`, a catch that would go on stitch 1 of any row goes on stitch 2, unless that breaks
+  rule 9 or 10. It only stays on stitch 1 if those rules leave it nothing but a stitch 1, as with
+  limit 0 or on a hat that's one stitch around. Placing goes on from where the catch now is.
+- `--jogless` without `--directions` is a wrong command line.
 - Catches follow the needles, so stitches that are flagged across the join get none if their strands
   on the needles are within the limit.
 - In a written row, each catch is a step of its own, even beside another. Every other step takes as
