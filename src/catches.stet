@@ -5,7 +5,7 @@ import ./pattern { Yarn }
 import ./spiral { is_run, is_strand }
 
 // Says for each stitch whether it's a catch.
-pub fn place(order: [Yarn], stitches: Count, limit: Size) -> List<Bool> {
+pub fn place(order: [Yarn], stitches: Count, limit: Size, is_jogless: Bool) -> List<Bool> {
   claim never panics
   claim terminates
   claim result.size == order.size
@@ -42,14 +42,21 @@ pub fn place(order: [Yarn], stitches: Count, limit: Size) -> List<Bool> {
 
     if last + 1 < order.size and order[last + 1] == yarn { continue }
 
-    catch_strand(edit caught, first, last + 1, stitches, limit)
+    catch_strand(edit caught, first, last + 1, stitches, limit, is_jogless)
     first = last + 1
   }
 
   caught
 }
 
-fn catch_strand(edit caught: [Bool], first: Size, end: Size, stitches: Count, limit: Size) {
+fn catch_strand(
+  edit caught: [Bool],
+  first: Size,
+  end: Size,
+  stitches: Count,
+  limit: Size,
+  is_jogless: Bool,
+) {
   require first <= end <= caught.size
   proved require not has_catch(caught, first, end)
   claim every at in 0..caught.size {
@@ -75,7 +82,11 @@ fn catch_strand(edit caught: [Bool], first: Size, end: Size, stitches: Count, li
 
     invariant rest == first or caught[rest - 1]
 
-    at = next_catch(caught, rest, end, stitches, limit)
+    var at = next_catch(caught, rest, end, stitches, limit)
+    if is_jogless and at % stitches == 0 {
+      at = off_first_stitch(caught, rest, at, stitches, limit)
+    }
+
     caught[at] = true
     rest = at + 1
   }
@@ -90,30 +101,48 @@ fn next_catch(caught: [Bool], rest: Size, end: Size, stitches: Count, limit: Siz
 
   needed = (end - rest) / (limit + 1)
   aim = rest + (end - rest + 1) / (needed + 1) - 1
-  nearest_unblocked(caught, rest, rest + limit + 1, aim, stitches) else aim
+  nearest_where(rest, rest + limit + 1, aim, at => not would_stack(caught, at, stitches)) else aim
+}
+
+// Moves a catch that's planned for a stitch 1. It goes to stitch 2, which is the nearest, unless
+// the yarn would then pass behind too many stitches or the catch would be stacked needlessly.
+fn off_first_stitch(
+  caught: [Bool],
+  rest: Size,
+  planned: Size,
+  stitches: Count,
+  limit: Size,
+) -> Size {
+  require rest <= planned <= rest + limit < caught.size
+
+  // A catch is only planned for a blocked stitch if they're all blocked.
+  must_stack = would_stack(caught, planned, stitches)
+  nearest_where(rest, rest + limit + 1, planned, at => {
+    at % stitches != 0 and (must_stack or not would_stack(caught, at, stitches))
+  }) else planned
+}
+
+fn would_stack(caught: [Bool], at: Size, stitches: Count) -> Bool {
+  at >= stitches and caught[at - stitches]
 }
 
 // In a tie, returns the later stitch.
-fn nearest_unblocked(caught: [Bool], first: Size, end: Size, aim: Size, stitches: Count) -> Size? {
-  require end <= caught.size
-  claim if result is some(at) { first <= at < end and not is_blocked(caught, at, stitches) }
+fn nearest_where(first: Size, end: Size, aim: Size, is_allowed: fn(Size) -> Bool) -> Size? {
+  claim if result is some(at) { first <= at < end and is_allowed(at) }
   claim every other in first..end {
-    is_blocked(caught, other, stitches) or (result is some(at) and is_as_good(at, other, aim))
+    not is_allowed(other) or (result is some(at) and is_as_good(at, other, aim))
   }
 
   var nearest: Size? = none
   for at in first..end {
-    invariant if nearest is some(best) {
-      first <= best < at and not is_blocked(caught, best, stitches)
-    }
+    invariant if nearest is some(best) { first <= best < at and is_allowed(best) }
 
     // It's the best so far, so the first stitch that's farther from the aim can end the search.
     invariant every other in first..at {
-      is_blocked(caught, other, stitches)
-        or (nearest is some(best) and is_as_good(best, other, aim))
+      not is_allowed(other) or (nearest is some(best) and is_as_good(best, other, aim))
     }
 
-    if at >= stitches and caught[at - stitches] { continue }
+    if not is_allowed(at) { continue }
     if nearest is some(earlier) and aim - earlier < at - aim { break }
 
     nearest = at
@@ -170,10 +199,16 @@ spec fn is_as_good(at: Int, other: Int, aim: Int) -> Bool {
 
 // A catch is only stacked if every stitch that could have taken it is above a catch too. Those are
 // the first `limit + 1` from `rest`, where its strand begins or goes on after the catch before.
-pub proof fn stacks_only_if_forced(order: [Yarn], stitches: Count, limit: Size, at: Size) {
+pub proof fn stacks_only_if_forced(
+  order: [Yarn],
+  stitches: Count,
+  limit: Size,
+  is_jogless: Bool,
+  at: Size,
+) {
   require at < order.size
 
-  spec caught = place(order, stitches, limit)
+  spec caught = place(order, stitches, limit, is_jogless)
   claim if caught[at] and is_blocked(caught, at, stitches) {
     any rest in max(at - limit, 0)..=at {
       is_run(order, rest, limit + 1)

@@ -14,9 +14,9 @@ pub data Step { stitch: Stitch, count: Size }
 pub data Directions { stitches: Count, rows: List<List<Stitch>> }
   where every row in rows { row.size == stitches }
 
-pub fn Directions.new(knitted: Chart, limit: Size) -> Directions {
+pub fn Directions.new(knitted: Chart, limit: Size, is_jogless: Bool = false) -> Directions {
   spec order = spiral.knitting_order(knitted.rows, knitted.stitches)
-  spec placed = catches.place(order, knitted.stitches, limit)
+  spec placed = catches.place(order, knitted.stitches, limit, is_jogless)
   claim result.stitches == knitted.stitches, result.rows.size == knitted.rows.size
 
   // Each stitch keeps its color, and is a catch just if one was placed there.
@@ -28,7 +28,7 @@ pub fn Directions.new(knitted: Chart, limit: Size) -> Directions {
   }
 
   stitches = knitted.stitches
-  caught = catches.place(spiral.knitting_order(knitted.rows, stitches), stitches, limit)
+  caught = catches.place(spiral.knitting_order(knitted.rows, stitches), stitches, limit, is_jogless)
   rows = List.filled_by(knitted.rows.size, index => {
     with_catches(knitted.rows[index], caught.chunk(index, stitches))
   })

@@ -70,7 +70,7 @@ test "the written rows knit the working chart, which has the first chart's color
   limit: Limit,
 ) {
   knitted = chart_of_runs(stitches, rows, runs)
-  directions = Directions(knitted, limit)
+  directions = Directions(knitted, limit, is_jogless: each(false, true))
   (working, written) = (read_chart(directions.working_chart()), directions.written_rows())
   expect working.replace("o", ".").replace("X", "#")
     == read_chart(knitted.text(limit)).replace("-", ".").replace("@", "#")
@@ -96,7 +96,8 @@ test "the totals count what the working chart shows" (
   rows: Few,
   runs: List<Length>,
 ) {
-  directions = Directions(chart_of_runs(stitches, rows, runs), each(0..4))
+  directions =
+    Directions(chart_of_runs(stitches, rows, runs), each(0..4), is_jogless: each(false, true))
   working = read_chart(directions.working_chart())
   var stacked = 0
   for at in stitches..working.size {
@@ -115,7 +116,8 @@ test "as the hat is really knitted, each long strand is caught in time, and no s
   runs: List<Length>,
   limit: Limit,
 ) {
-  working = read_chart(Directions(chart_of_runs(stitches, rows, runs), limit).working_chart())
+  directions = Directions(chart_of_runs(stitches, rows, runs), limit, is_jogless: each(false, true))
+  working = read_chart(directions.working_chart())
   for uncaught in [".", "#"] { expect not working.contains(uncaught.repeat(limit + 1)) }
 
   for run in working.bytes.chunks_by(c => c is '.' | 'o') {
