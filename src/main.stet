@@ -21,7 +21,11 @@ data Options {
   shift: Int = 0,        // move the pattern N stitches to the left, around the hat
   // add a working chart and written rows that say where to catch the yarn, and totals
   directions: Bool,
-} where rows <= (1 << 48) / stitches, "that many stitches can't fit in memory"
+  // with --directions, move catches off stitch 1: to stitch 2, or else the nearest that will do
+  jogless: Bool,
+}
+  where rows <= (1 << 48) / stitches, "that many stitches can't fit in memory",
+    directions or not jogless, "--jogless needs --directions"
 
 Options is cli.Cli { stitches as "STITCHES", rows as "ROWS", pattern as "PATTERN" }
 
@@ -66,7 +70,9 @@ fn print_page(options: Options, knitted: Chart) {
   claim if fails { Stdout.flush returned :failed(_) }
 
   print_chart(options, knitted)
-  if options.directions { print_directions(Directions(knitted, options.limit)) }
+  if options.directions {
+    print_directions(Directions(knitted, options.limit, options.jogless))
+  }
 }
 
 fn print_chart(options: Options, knitted: Chart) {
@@ -98,7 +104,11 @@ fn plain_chart(options: Options) -> Chart {
 
 spec fn page(options: Options, knitted: Chart) -> [u8] {
   chart_text(options, knitted)
-    + if options.directions { directions_text(Directions(knitted, options.limit)) } else { [] }
+    + if options.directions {
+      directions_text(Directions(knitted, options.limit, options.jogless))
+    } else {
+      []
+    }
 }
 
 spec fn chart_text(options: Options, knitted: Chart) -> [u8] {
@@ -117,5 +127,6 @@ spec fn directions_text(worked: Directions) -> [u8] {
 fn heading(options: Options) -> Text {
   "hatchart {options.stitches} {options.rows} {options.pattern.name} --limit {options.limit}"
     + " --seed {options.seed} --steps {options.steps} --shift {options.shift}"
-    + if options.directions { " --directions\n" } else { "\n" }
+    + (if options.directions { " --directions" } else { "" })
+    + if options.jogless { " --jogless\n" } else { "\n" }
 }

@@ -1,5 +1,6 @@
 // These tests run the real main on a simulated machine.
 import server/scenarios { CommandResult, run_command }
+import ./samples { Limit }
 
 type Stitches = Int where 1 <= it <= 40
 type Rows = Int where 1 <= it <= 12
@@ -53,6 +54,7 @@ test "a wrong command line is refused" with scenarios {
     ("120 60 spots --limit -1", "--limit must be at least 0, and not too large"),
     ("120 60 spots --steps -1", "--steps must be at least 0, and not too large"),
     ("99999999999 99999999999 spots", "that many stitches can't fit in memory"),
+    ("24 8 mazes --jogless", "--jogless needs --directions"),
   )
   with_tool(() => {
     expect run_command(arguments)
@@ -324,5 +326,52 @@ test "with a limit of 0, every stitch is a catch" with scenarios {
       Stitches: 6 MC, 0 CC. Catches: 6. Stacked: 3.
 
       """
+  })
+}
+
+test "--help explains --jogless, which takes no value" with scenarios {
+  with_tool(() => {
+    expect run_command("--help").stdout
+      .contains("\n  --jogless     with --directions, move catches ")
+    expect run_command("24 8 mazes --directions --jogless=yes").exit_code == 2
+    expect run_command("24 8 mazes --directions --jogless yes").exit_code == 2
+  })
+}
+
+test "--jogless only adds to the heading, in either order, and moves catches" (
+  stitches: Stitches,
+  rows: Rows,
+  pattern: Pattern,
+  seed: u64,
+  limit: Limit,
+) with scenarios {
+  with_tool(() => {
+    arguments = "{stitches} {rows} {pattern.name} --seed {seed} --steps 10 --limit {limit}"
+    usual = run_command("{arguments} --directions")
+    ran = run_command("--jogless {arguments} --directions")
+    expect ran == run_command("{arguments} --directions --jogless")
+
+    (first_line, some(rest)) = usual.stdout.cut('\n') else panic("no heading")
+    key_end = rest.find_bytes("X contrast color, with a catch") else panic("no directions")
+    expect ran.stdout.starts_with("{first_line} --jogless\n{rest[..key_end]}")
+    expect ran.exit_code == 0 and ran.stderr == usual.stderr
+  })
+}
+
+test "--jogless moves a catch to stitch 2 in the working chart and the written row" with scenarios {
+  with_tool(() => {
+    usual = printed_directions("24 8 mazes --seed 39 --shift 2")
+    expect usual.contains("\nRow 5: k1 CC (catch), k4 CC, k5 MC, k7 CC, k5 MC, k2 CC\n")
+    expect printed_directions("24 8 mazes --seed 39 --shift 2 --jogless")
+      == usual
+        .replace("####X 5", "###X# 5")
+        .replace("Row 5: k1 CC (catch), k4 CC,", "Row 5: k1 CC, k1 CC (catch), k3 CC,")
+  })
+}
+
+test "--jogless leaves a catch on a row's last stitch, or on a hat of one stitch" with scenarios {
+  arguments = each("24 8 mazes --seed 39 --shift 1", "1 9 spots")
+  with_tool(() => {
+    expect printed_directions("{arguments} --jogless") == printed_directions(arguments)
   })
 }
