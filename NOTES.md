@@ -5,8 +5,8 @@
 stitch 1 to stitch 2. For about two in five on a 120 by 60 hat, that would carry the yarn past the
 limit (rule 9) or stack the catch needlessly (rule 10). Those rules win, so such a catch takes the
 nearest other stitch that keeps them, usually the last of the row before. In
-`24 8 mazes --seed 2 --directions --jogless`, row 5's goes to row 4 stitch 24. The alternative is to
-leave it on stitch 1, but then over half of those hats would still have a catch there.
+`32 10 spots --seed 13 --directions --jogless`, row 10's goes to row 9 stitch 32. The alternative is
+to leave it on stitch 1, but then over half of 120 by 60 hats would still have a catch there.
 
 ## Rules that must always hold
 1. Taking each row as a ring, every strand that's longer than my limit is flagged, even if it

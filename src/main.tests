@@ -375,3 +375,16 @@ test "--jogless leaves a catch on a row's last stitch, or on a hat of one stitch
     expect printed_directions("{arguments} --jogless") == printed_directions(arguments)
   })
 }
+
+test "--jogless moves a catch back if the yarn can't be carried to stitch 2" with scenarios {
+  with_tool(() => {
+    expect printed_directions("32 10 spots --seed 13").contains("""
+      .....o.....o....o......o.......o 10
+      .......o.......o......o......o.. 9
+      """)
+    expect printed_directions("32 10 spots --seed 13 --jogless").contains("""
+      ......o......o......o.....o..... 10
+      o......o.......o......o......o.. 9
+      """)
+  })
+}

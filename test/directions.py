@@ -7,7 +7,15 @@ import subprocess
 NAMES = {".": "MC", "o": "MC (catch)", "#": "CC", "X": "CC (catch)"}
 
 
-def place_catches(colors, stitches, limit):
+def off_first_stitch(planned, allowed, stitches):
+    """Returns stitch 2 if that's allowed, or else the nearest that is and isn't a stitch 1."""
+    others = [at for at in allowed if at % stitches != 0]
+    if planned + 1 in others:
+        return planned + 1
+    return min(others, key=lambda at: (abs(at - planned), -at), default=planned)
+
+
+def place_catches(colors, stitches, limit, is_jogless):
     """Returns the catches, and how many of them had no unblocked stitch to take."""
     catches, stacked = set(), 0
     for run in re.finditer(r"\.+|#+", colors):
@@ -16,6 +24,8 @@ def place_catches(colors, stitches, limit):
             aim = rest[(len(rest) + 1) // (len(rest) // (limit + 1) + 1) - 1]
             unblocked = [at for at in rest[: limit + 1] if at - stitches not in catches]
             taken = min(unblocked, key=lambda at: (abs(at - aim), -at), default=aim)
+            if is_jogless and taken % stitches == 0:
+                taken = off_first_stitch(taken, unblocked or rest[: limit + 1], stitches)
             catches.add(taken)
             stacked += not unblocked
             rest = range(taken + 1, rest.stop)
@@ -31,7 +41,7 @@ def check(stitches, rows, limit, options):
     colors = colors.replace("-", ".").replace("@", "#")
     assert len(colors) == stitches * rows
 
-    catches, stacked = place_catches(colors, stitches, limit)
+    catches, stacked = place_catches(colors, stitches, limit, "--jogless" in arguments)
     symbols = "".join("oX"[c == "#"] if at in catches else c for at, c in enumerate(colors))
     charted, written = [], []
     for row, marks in enumerate(re.findall("." * stitches, symbols), 1):
@@ -50,5 +60,7 @@ for pattern in ["spots", "mazes"]:
     for limit in [0, 1, 2, 3, 7, 20, 119, 120]:
         for shift in [0, 67]:
             check(120, 60, limit, f"{pattern} --shift {shift}")
+            check(120, 60, limit, f"{pattern} --shift {shift} --jogless")
 
 check(1100, 1000, 7, "spots --steps 20")
+check(1100, 1000, 7, "spots --steps 20 --jogless")

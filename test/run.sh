@@ -35,3 +35,12 @@ expect_checksum '3200194584 1078' 5 3 spots --limit 4 --directions
 expect_checksum '2031620801 1001' 3 2 spots --limit 0 --directions
 expect_checksum '3010727700 2223' 12 6 mazes --seed 2 --limit 1 --directions
 expect_checksum '3680502401 11391' 80 24 spots --seed 2 --directions
+
+# These are the owner's examples of a jogless join.
+expect_checksum '778857581 1685' 24 8 mazes --seed 39 --shift 2 --directions --jogless
+expect_checksum '1749938 1668' 24 8 mazes --seed 39 --shift 2 --directions
+expect_checksum '4169064276 1671' 24 8 mazes --jogless --seed 39 --shift 1 --directions
+expect_checksum '2596518244 2906' 32 10 spots --seed 10 --directions --jogless
+expect_checksum '1151190592 5881' 48 12 mazes --seed 33 --limit 5 --directions --jogless
+expect_checksum '3924468453 3433' 32 10 spots --seed 13 --limit 5 --directions --jogless
+expect_checksum '3713010860 922' 1 9 spots --directions --jogless
