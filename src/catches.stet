@@ -22,9 +22,11 @@ pub fn place(order: [Yarn], stitches: Count, limit: Size, is_jogless: Bool) -> L
     }
   }
 
-  // Each catch is where the three steps put it.
+  // Each catch is where the three steps put it, or where --jogless moves it from there.
   claim every at in 0..order.size {
-    if result[at] { is_next_catch(order, result[..at], stitches, limit) }
+    if result[at] {
+      is_next_catch(order, result[..at], stitches, limit, is_jogless)
+    }
   }
 
   var caught = List.filled(order.size, false), first: Size = 0
@@ -65,7 +67,9 @@ fn catch_strand(
 
   claim every start in first..end - limit { has_catch(caught, start, start + limit + 1) }
   claim every at in first..end {
-    if caught[at] { follows_steps(caught[..at], first, end, stitches, limit) }
+    if caught[at] {
+      follows_steps(caught[..at], first, end, stitches, limit, is_jogless)
+    }
   }
 
   var rest = first
@@ -77,7 +81,9 @@ fn catch_strand(
 
     invariant every start in first..rest { has_catch(caught, start, start + limit + 1) }
     invariant every at in first..rest {
-      if caught[at] { follows_steps(caught[..at], first, end, stitches, limit) }
+      if caught[at] {
+        follows_steps(caught[..at], first, end, stitches, limit, is_jogless)
+      }
     }
 
     invariant rest == first or caught[rest - 1]
@@ -97,7 +103,7 @@ fn next_catch(caught: [Bool], rest: Size, end: Size, stitches: Count, limit: Siz
   require end - rest > limit, end <= caught.size
   proved require not has_catch(caught, rest, end)
   claim rest <= result <= rest + limit
-  claim is_chosen(caught[..result], rest, end - rest, stitches, limit)
+  claim is_chosen(caught[..rest], result, end - rest, stitches, limit)
 
   needed = (end - rest) / (limit + 1)
   aim = rest + (end - rest + 1) / (needed + 1) - 1
@@ -113,17 +119,25 @@ fn off_first_stitch(
   stitches: Count,
   limit: Size,
 ) -> Size {
-  require rest <= planned <= rest + limit < caught.size
+  require rest + limit < caught.size, planned % stitches == 0
+  proved require not has_catch(caught, rest, rest + limit + 1)
+  proved require keeps_rules(caught[..rest], planned, stitches, limit)
+  claim rest <= result <= rest + limit
+  claim is_moved(caught[..rest], result, planned, stitches, limit)
 
   // A catch is only planned for a blocked stitch if they're all blocked.
   must_stack = would_stack(caught, planned, stitches)
+  prove if can_move_to(caught[..rest], planned + 1, stitches, limit) {
+    must_stack or not would_stack(caught, planned + 1, stitches)
+  }
+
   nearest_where(rest, rest + limit + 1, planned, at => {
     at % stitches != 0 and (must_stack or not would_stack(caught, at, stitches))
   }) else planned
 }
 
 fn would_stack(caught: [Bool], at: Size, stitches: Count) -> Bool {
-  at >= stitches and caught[at - stitches]
+  caught.get(at - stitches) == true
 }
 
 // In a tie, returns the later stitch.
@@ -159,37 +173,96 @@ spec fn is_blocked(caught: [Bool], at: Int, stitches: Count) -> Bool {
   0 <= at - stitches < caught.size and caught[at - stitches]
 }
 
-// The next three functions each judge one stitch, and `earlier` has all the stitches before it.
-spec fn is_next_catch(order: [Yarn], earlier: [Bool], stitches: Count, limit: Size) -> Bool {
+// The next two functions each judge one stitch, and `earlier` has all the stitches before it.
+spec fn is_next_catch(
+  order: [Yarn],
+  earlier: [Bool],
+  stitches: Count,
+  limit: Size,
+  is_jogless: Bool,
+) -> Bool {
   any first in 0..=earlier.size {
     any end in earlier.size + 1..=order.size {
-      is_strand(order, first, end - first) and follows_steps(earlier, first, end, stitches, limit)
+      is_strand(order, first, end - first)
+        and follows_steps(earlier, first, end, stitches, limit, is_jogless)
     }
   }
 }
 
 // It's chosen from what's left of the strand `first..end` after that strand's last catch.
-spec fn follows_steps(earlier: [Bool], first: Int, end: Int, stitches: Count, limit: Size) -> Bool {
+spec fn follows_steps(
+  earlier: [Bool],
+  first: Size,
+  end: Int,
+  stitches: Count,
+  limit: Size,
+  is_jogless: Bool,
+) -> Bool {
   any rest in first..=earlier.size {
     (rest == first or earlier.get(rest - 1) == true)
       and not has_catch(earlier, rest, earlier.size)
-      and is_chosen(earlier, rest, end - rest, stitches, limit)
+      and is_placed(earlier[..rest], earlier.size, end - rest, stitches, limit, is_jogless)
   }
 }
 
-// The three steps in README.md choose it from the `left` stitches that begin at `rest`.
-spec fn is_chosen(earlier: [Bool], rest: Int, left: Int, stitches: Count, limit: Size) -> Bool {
-  at = earlier.size
+// From here on, `done` has the stitches before the `left` that remain of a strand.
+spec fn is_placed(
+  done: [Bool],
+  at: Int,
+  left: Int,
+  stitches: Count,
+  limit: Size,
+  is_jogless: Bool,
+) -> Bool {
+  any planned in done.size..=done.size + limit {
+    is_chosen(done, planned, left, stitches, limit)
+      and if is_jogless and planned % stitches == 0 {
+        is_moved(done, at, planned, stitches, limit)
+      } else {
+        at == planned
+      }
+  }
+}
+
+// The three steps in README.md choose `at`.
+spec fn is_chosen(done: [Bool], at: Int, left: Int, stitches: Count, limit: Size) -> Bool {
+  rest = done.size
   if left <= limit or at > rest + limit { return false }
 
   aim = rest - 1 + (left + 1) / (left / (limit + 1) + 1)
-  if is_blocked(earlier, at, stitches) {
-    at == aim and every other in rest..=rest + limit { is_blocked(earlier, other, stitches) }
+  if is_blocked(done, at, stitches) {
+    at == aim and every other in rest..=rest + limit { is_blocked(done, other, stitches) }
   } else {
     every other in rest..=rest + limit {
-      is_blocked(earlier, other, stitches) or is_as_good(at, other, aim)
+      is_blocked(done, other, stitches) or is_as_good(at, other, aim)
     }
   }
+}
+
+// A catch that's planned for a stitch 1 takes stitch 2 if it can, or else the nearest that it can.
+spec fn is_moved(done: [Bool], at: Int, planned: Int, stitches: Count, limit: Size) -> Bool {
+  if can_move_to(done, planned + 1, stitches, limit) { return at == planned + 1 }
+
+  (at == planned or can_move_to(done, at, stitches, limit))
+    and every other in done.size..=done.size + limit {
+      if can_move_to(done, other, stitches, limit) {
+        at != planned and is_as_good(at, other, planned)
+      }
+    }
+}
+
+spec fn can_move_to(done: [Bool], at: Int, stitches: Count, limit: Size) -> Bool {
+  at % stitches != 0 and keeps_rules(done, at, stitches, limit)
+}
+
+// A catch at `at` comes in time, and is only stacked if it would be on any stitch that does.
+spec fn keeps_rules(done: [Bool], at: Int, stitches: Count, limit: Size) -> Bool {
+  done.size <= at <= done.size + limit
+    and if is_blocked(done, at, stitches) {
+      every other in done.size..=done.size + limit { is_blocked(done, other, stitches) }
+    } else {
+      true
+    }
 }
 
 spec fn is_as_good(at: Int, other: Int, aim: Int) -> Bool {
