@@ -1,5 +1,7 @@
 // Chooses the stitches at which the carried yarn is caught. It follows the needles, so every index
 // here counts stitches in knitting order, as in spiral.stet.
+part proofs/catches
+
 import ./dish { Count }
 import ./pattern { Yarn }
 import ./spiral { is_run, is_strand }
@@ -290,4 +292,49 @@ pub proof fn stacks_only_if_forced(
         and every other in rest..=rest + limit { is_blocked(caught, other, stitches) }
     }
   }
+}
+
+// A jogless hat only has a catch on a stitch 1 if every other stitch that would come in time is a
+// stitch 1 too, or would have stacked a catch that now isn't.
+pub proof fn stays_only_if_forced(order: [Yarn], stitches: Count, limit: Size, at: Size) {
+  require at < order.size
+
+  spec caught = place(order, stitches, limit, true)
+  claim if caught[at] and at % stitches == 0 {
+    any rest in max(at - limit, 0)..=at {
+      is_run(order, rest, limit + 1)
+        and (rest == 0 or order[rest - 1] != order[rest] or caught[rest - 1])
+        and not has_catch(caught, rest, at)
+        and every other in rest..=rest + limit {
+          other % stitches == 0
+            or (is_blocked(caught[..rest], other, stitches)
+              and not is_blocked(caught, at, stitches))
+        }
+    }
+  }
+}
+
+// A jogless hat has every catch that's knitted before the usual hat's first on a stitch 1. If there
+// is none, or the hat is one stitch around, it has just the usual catches.
+pub proof fn keeps_earlier_catches(order: [Yarn], stitches: Count, limit: Size) {
+  spec usual = place(order, stitches, limit, false)
+  spec jogless = place(order, stitches, limit, true)
+  claim every at in 0..order.size {
+    if usual[at] and not has_join_catch(usual, stitches, at + 1) { jogless[at] }
+  }
+
+  claim if stitches == 1 or not has_join_catch(usual, stitches, order.size) { jogless == usual }
+
+  prove every at in 0..order.size {
+    if usual[at] and not has_join_catch(usual, stitches, at + 1) { jogless[at] }
+  } by {
+    agree_before(order, stitches, limit, at + 1)
+  }
+
+  agree_before(order, stitches, limit, order.size)
+}
+
+// One of the first `end` stitches is a catch on a stitch 1.
+spec fn has_join_catch(caught: [Bool], stitches: Count, end: Int) -> Bool {
+  any at in 0..caught.size { at < end and at % stitches == 0 and caught[at] }
 }
