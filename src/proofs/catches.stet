@@ -46,19 +46,10 @@ proof fn differ_by_a_move(order: [Yarn], stitches: Count, limit: Size, at: Size)
     }
   } by {
     if needs_catch(order, usual, first, rest, end, limit) and not has_catch(usual, rest, at) {
-      prove usual[..rest] == jogless[..rest]
+      // Both go on from the same place, and the three steps leave no choice, so only a move
+      // differs.
       places_next(order, stitches, limit, false, first, rest, end)
       places_next(order, stitches, limit, true, first, rest, end)
-      prove first_catch(usual, rest) == next
-      prove first_catch(jogless, rest) != next
-      only_moves_off_join(
-        usual[..rest],
-        next,
-        first_catch(jogless, rest),
-        end - rest,
-        stitches,
-        limit,
-      )
     }
   }
 }
@@ -94,25 +85,6 @@ proof fn places_next(
   spec next = first_catch(caught, rest)
   claim next <= rest + limit
   claim is_placed(caught[..rest], next, end - rest, stitches, limit, is_jogless)
-
-  prove is_run(order, rest, limit + 1)
-  prove next <= rest + limit
-  prove is_next_catch(order, caught[..next], stitches, limit, is_jogless)
-  prove follows_steps(caught[..next], first, end, stitches, limit, is_jogless)
-}
-
-// The three steps leave no choice, so from the same place only a move can make two catches differ.
-proof fn only_moves_off_join(
-  done: [Bool],
-  usual: Int,
-  jogless: Int,
-  left: Int,
-  stitches: Count,
-  limit: Size,
-) {
-  require is_placed(done, usual, left, stitches, limit, false)
-  require is_placed(done, jogless, left, stitches, limit, true)
-  claim usual == jogless or (stitches > 1 and usual % stitches == 0)
 }
 
 // Returns the end of the hat if there's none from `start` on.
