@@ -53,6 +53,7 @@ moves the flags, but it may add strands to the second list, or take some away.
 | `--steps N` | 20000 | Says how long the pattern grows |
 | `--shift N` | 0 | Moves the pattern N stitches to the left, to choose what falls on the join |
 | `--directions` | | Adds a working chart, written rows and totals, with every catch placed |
+| `--jogless` | | Moves catches off stitch 1 of each row. It needs `--directions` |
 
 ## Directions to knit from
 The lists say which strands to catch, and `--directions` says where. A catch is a stitch that's
@@ -95,6 +96,26 @@ has none yet. While R is over the limit, another catch is added:
 
 With limit 0, every stitch is a catch. Catches are placed after `--shift`, so it may change them.
 
+### A jogless join
+If you hide the step at the join by knitting stitch 1 together with the stitch below it, a catch
+there makes a lump. With `--jogless`, a catch that would go on stitch 1 of a row goes on stitch 2.
+So `hatchart 24 8 mazes --seed 39 --shift 2 --directions --jogless` has the second of these rows in
+place of the first:
+
+    Row 5: k1 CC (catch), k4 CC, k5 MC, k7 CC, k5 MC, k2 CC
+    Row 5: k1 CC, k1 CC (catch), k3 CC, k5 MC, k7 CC, k5 MC, k2 CC
+
+Placing goes on from where the catch now is, so later catches and their total may change. Earlier
+catches don't, and nor do the colors, the flags or the lists.
+
+A move never carries the yarn past your limit, or stacks a catch that needn't be. So it has to be to
+one of the first limit + 1 of the R stitches, and to an unblocked one if there is any.
+- **If stitch 2 won't do,** the catch takes the nearest stitch that will and isn't a stitch 1, or in
+  a tie the later one. That's usually the last stitch of the row before.
+- **If no such stitch will do,** it stays on stitch 1. That's always so with limit 0 or on a hat
+  that's one stitch around, and it's common with limit 1 or 2. With limit 3, 4, 5 or 7, it didn't
+  happen in 400 hats of 120 by 60.
+
 ## How it grows
 It runs Gray-Scott reaction and diffusion with one cell for each stitch. The sides are joined, and
 nothing flows past the top or bottom row. Levels are 16-bit whole numbers, and SIMD steps 32
@@ -133,16 +154,20 @@ once, set `STET_CORES=1`.
 - **Every long strand is caught in time.** In knitting order, no yarn passes behind more than the
   limit of uncaught stitches in succession, and a strand within the limit has no catch
   (src/catches.stet).
-- **Each catch is where the three steps put it.** So it's only stacked if every stitch that step 2
-  could take is blocked (src/catches.stet).
+- **Each catch is where the three steps put it,** or where `--jogless` moves it from there. Either
+  way, it's only stacked if every stitch that step 2 could take is blocked (src/catches.stet).
+- **`--jogless` moves what it can, and nothing earlier.** A catch only stays on a stitch 1 if the
+  limit and the rule against stacking leave it nothing but a stitch 1. Every catch before the hat's
+  first on a stitch 1 stays where it was, and a hat with none there, or one stitch around, has just
+  its usual catches (src/catches.stet).
 - **The directions agree with the chart.** The working chart and the written rows both have the
   first chart's colors, stitch for stitch, and just those catches. Each catch is a step of its own,
   and every other step is as long as it can be. The totals count each color's stitches, the catches,
   and those that sit directly above another (src/directions.stet and src/printout.stet).
 - **That's what is printed.** Apart from `--help`, a run that exits with 0 has printed the heading,
   that chart and its lists, with just the stitches and rows that were asked for, and then its
-  directions if `--directions` was given. It only returns another code if the command line is
-  refused or output is lost (src/main.stet).
+  directions if `--directions` was given. `--jogless` only affects the heading and the directions.
+  A run only returns another code if the command line is refused or output is lost (src/main.stet).
 
 **Where the proofs stop:**
 - The prover can't see inside a lock. So on several cores, the first and last points assume that the
