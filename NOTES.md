@@ -1,12 +1,12 @@
 # Notes
 
 ## Open questions about the spec
-**Where should `--jogless` put a catch that can't go on stitch 2?** The ticket moves every catch from
-stitch 1 to stitch 2. For about two in five on a 120 by 60 hat, that would carry the yarn past the
-limit (rule 9) or stack the catch needlessly (rule 10). Those rules win, so such a catch takes the
-nearest other stitch that keeps them, usually the last of the row before. In
-`32 10 spots --seed 13 --directions --jogless`, row 10's goes to row 9 stitch 32. The alternative is
-to leave it on stitch 1, but then over half of 120 by 60 hats would still have a catch there.
+**Where should `--jogless` put a catch that can't go on stitch 2?** The ticket moves every catch
+from stitch 1 to stitch 2. For about two in five on a 120 by 60 hat, that would carry the yarn past
+the limit (rule 9) or stack the catch needlessly (rule 10). Those rules win, so such a catch takes
+the nearest other stitch that keeps them, usually the last of the row before. In `32 10 spots --seed
+13 --directions --jogless`, row 10's goes to row 9 stitch 32. The alternative is to leave it on
+stitch 1, but then over half of 120 by 60 hats would still have a catch there.
 
 ## Rules that must always hold
 1. Taking each row as a ring, every strand that's longer than my limit is flagged, even if it
@@ -43,9 +43,9 @@ to leave it on stitch 1, but then over half of 120 by 60 hats would still have a
   list says "No strand within a row is longer than 7 stitches."
 - The first line of the output is the command that grows the same chart again. It ends with
   `--directions` if that was given, and then `--jogless` if that was.
-- With `--jogless`, a catch that would go on stitch 1 of any row goes on stitch 2, unless that breaks
-  rule 9 or 10. It only stays on stitch 1 if those rules leave it nothing but a stitch 1, as with
-  limit 0 or on a hat that's one stitch around. Placing goes on from where the catch now is.
+- With `--jogless`, a catch that would go on stitch 1 of any row goes on stitch 2, unless that
+  breaks rule 9 or 10. It only stays on stitch 1 if those rules leave it nothing but a stitch 1, as
+  with limit 0 or on a hat that's one stitch around. Placing goes on from where the catch now is.
 - `--jogless` without `--directions` is a wrong command line.
 - Catches follow the needles, so stitches that are flagged across the join get none if their strands
   on the needles are within the limit.
