@@ -48,3 +48,56 @@ Each of these slips was planted in a copy, and passed `stet prove`:
 4. The command line refuses hats of over about a million stitches. README.md now says that what's
    refused is only tested.
 5. The starting drops stop at the join. Tests catch this.
+
+## 2027-01-07
+No bug was found. This review looked hardest at what's new since the last: the second list,
+`--directions` and `--jogless`. Counts are for 400 hats of 120 by 60, seeds 1 to 200 of each pattern,
+unless they say otherwise.
+
+### For the owner to decide
+**Should a catch go anywhere but stitch 2?** The ticket says stitch 2, and NOTES.md already asks
+this. At the default limit, 620 of 1,007 moved catches went there. The rest went to the row before,
+320 to its last stitch and 67 to the one before that. On stitch 2, 226 of those would have carried
+the yarn past the limit, and 161 would have been stacked.
+
+**Should `--jogless` warn when a catch stays on stitch 1?** Nothing says so now, and the heading
+still ends with `--jogless`, so a knitter only finds the lump on reaching that row. In `120 60 spots
+--limit 2 --directions --jogless`, rows 27 and 44 begin with a catch.
+
+| `--limit` | Hats that keep one | Catches on stitch 1, without `--jogless` | With it |
+|-|-|-|-|
+| 1 | 400 | 12,171 | 11,289 |
+| 2 | 347 | 6,647 | 1,083 |
+| 3 to 7, and 10 | 0 | | 0 |
+
+**Should `--jogless` be allowed to make a hat worse at limit 1 or 2?** Catches are placed one at a
+time, so a move can force a later catch to stack, or onto a stitch 1.
+- At limit 1, 222 hats get more stacked catches, and 144 get fewer. `120 60 spots --seed 10 --limit 1
+  --directions` has 166 stacked and 29 on stitch 1, and with `--jogless` has 214 and 30. No hat that
+  was measured got more stacked catches at a higher limit.
+- `32 10 mazes --seed 32 --limit 2 --directions` has 3 catches on stitch 1, and 4 with `--jogless`.
+- Some that stay could be avoided. `24 8 spots --seed 45 --limit 2 --directions --jogless` keeps one
+  in row 7, though a search found a placing with none, which stacks nothing and keeps rules 9 and 13.
+  It found one for 15 of the 51 small hats that it tried. Those don't follow the three steps.
+
+### What was tried
+- 6,000 random command lines, from 1 by 1 to 200 by 80, with and without `--jogless`. A separate
+  script worked out the flags, both lists, the catches, the written rows and the totals from the
+  chart's colors, and all agreed. Limits included 0, about a row's length and the whole hat. Each
+  heading gave the same output again on 2 to 9 cores, and each shift just moved the first chart.
+- 6,800 more pairs of hats, from 24 by 8 to 144 by 60, by the same script, and all the owner's cases.
+- `--jogless` alone, twice, first, with a value and after `--`, and the ends of each option's range.
+- Directions for 10,000 by 10,000 at one step (4.5 s, 770 MB), for 2 by 2,000,000 and 4,000,000 by 1,
+  and with 9 million catches. None took over 6 s.
+- Output cut off before, at and after the start of the directions, and one byte from the end. Each
+  exits with 1 and says so, as do a full disk and a closed output. A slow or non-blocking pipe gets
+  everything, and a signal during the directions never exits with 0.
+- Eight runs at once, on 1 to 256 cores, gave the same output.
+- 1000 by 1000 took 2.6 s here, where README.md says just over a second. The commit that gave that
+  time is no faster on this machine.
+
+### What the claims permitted
+Five slips were planted in a copy. `stet prove` refused two: printing directions that ignore
+`--jogless`, and leaving row 1's catch on stitch 1. It passed a wrong symbol in the working chart's
+key, a ruler that's one stitch out, and a command line that always refuses `--jogless`. README.md
+already calls those three only tested.
