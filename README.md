@@ -131,10 +131,11 @@ once, set `STET_CORES=1`.
 ## What's proved, and what's only tested
 **Proved,** for any hat, seed, limit and number of steps:
 - **The chart is the plain version's.** The SIMD code grows exactly what the stitch-by-stitch
-  version in src/plain.stet does, even where repeats are skipped (src/growth.stet). So do the bands,
-  however the hat is cut and whenever they give up, given the assumption below (src/bands.stet).
-- **The hat is never cut too thin.** Each band has all the rows that its neighbors need from it, on
-  any number of cores (src/plan.stet).
+  version in src/plain.stet does, even where repeats are skipped (src/growth.stet). So do several
+  cores, however the hat is cut into bands and however busy they are, given the assumption about
+  locks below (src/bands.stet).
+- **The hat is never cut into bands that are too thin.** On any number of cores, each band has all
+  the rows that its neighbors need from it (src/plan.stet).
 - **The hat has no seam.** Shifting the starting pattern just shifts the symbols of the plain
   version's first chart, flags and all (src/seam.stet).
 - **Every strand that's longer than the limit is found,** including those that cross the join,
@@ -154,12 +155,14 @@ once, set `STET_CORES=1`.
 - **Every long strand is caught in time.** In knitting order, no yarn passes behind more than the
   limit of uncaught stitches in succession, and a strand within the limit has no catch
   (src/catches.stet).
-- **Each catch is where the three steps put it,** or where `--jogless` moves it from there. Either
-  way, it's only stacked if every stitch that step 2 could take is blocked (src/catches.stet).
-- **`--jogless` moves what it can, and nothing earlier.** A catch only stays on a stitch 1 if the
-  limit and the rule against stacking leave it nothing but a stitch 1. Every catch before the hat's
-  first on a stitch 1 stays where it was, and a hat with none there, or one stitch around, has just
-  its usual catches (src/catches.stet).
+- **Each catch is where the three steps put it,** unless `--jogless` moves it. Either way, it's only
+  stacked if every stitch that step 2 could take is blocked (src/catches.stet).
+- **`--jogless` moves a catch off stitch 1 if it can.** It takes stitch 2, or else the nearest that
+  will do, which may be in the row before. It only stays if each stitch that it could move to would
+  carry the yarn too far, stack it needlessly or be a stitch 1 too (src/catches.stet).
+- **`--jogless` keeps the earlier catches.** Those before the hat's first catch on a stitch 1 stay
+  where they were. If there's no such catch, or the hat is one stitch around, the catches don't
+  change at all (src/catches.stet).
 - **The directions agree with the chart.** The working chart and the written rows both have the
   first chart's colors, stitch for stitch, and just those catches. Each catch is a step of its own,
   and every other step is as long as it can be. The totals count each color's stitches, the catches,
@@ -170,13 +173,18 @@ once, set `STET_CORES=1`.
   A run only returns another code if the command line is refused or output is lost (src/main.stet).
 
 **Where the proofs stop:**
-- The prover can't see inside a lock. So on several cores, the first and last points assume that the
-  bands and rows which come out of the locks belong to this hat. It's proved that every band is made
-  from this hat, and tests cover the locks. Nothing is assumed about order or timing.
-- They're about runs that finish. They don't rule out a run that hangs, runs out of memory or is
-  stopped by a check below, and they don't say that any repeat is ever skipped.
-- The plain version uses the tool's own starting pattern and presets, including the levels of dye
-  that make each color. The heading, the keys and the ruler are taken as they come.
+- Each catch is only judged against those that are already placed, so the hat as a whole may not be
+  the best possible. Another placing might stack fewer, or leave fewer on stitch 1. With limit 1 or
+  2, `--jogless` can even leave more on stitch 1, and with limit 1 it often stacks more.
+- The prover can't see inside a lock. So on several cores, the proof that you get the plain
+  version's chart assumes that the bands and rows which come out of the locks belong to this hat.
+  It's proved that every band is made from this hat, and tests cover the locks. Nothing is assumed
+  about order or timing.
+- The proofs are about runs that finish. They don't rule out a run that hangs, runs out of memory or
+  is stopped by a check below, and they don't say that any repeat is ever skipped.
+- The plain version shares the tool's starting pattern and presets, including the levels of dye that
+  make each color, so a mistake in those would be in both.
+- Nothing is proved about what the heading, the keys or the ruler of stitch numbers say.
 
 **Only tested:**
 - The bands finish, in any order and on real threads, and a pattern that has settled is skipped.
@@ -191,6 +199,6 @@ once, set `STET_CORES=1`.
 - The heading, the keys, the ruler, and the warning of a blank chart.
 
 **Checked at run time,** where a mistake would stop the program before it printed a wrong chart:
-- A margin gets the right rows at the right step, and is filled again before each round.
+- Each band gets the right rows from its neighbors, at the right step, before it goes on.
 - The finished bands cover the hat, and have all taken the same number of steps.
 - Some indexes and sizes.
