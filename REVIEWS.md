@@ -101,3 +101,55 @@ Five slips were planted in a copy. `stet prove` refused two: printing directions
 `--jogless`, and leaving row 1's catch on stitch 1. It passed a wrong symbol in the working chart's
 key, a ruler that's one stitch out, and a command line that always refuses `--jogless`. README.md
 already calls those three only tested.
+
+## 2027-01-07, second review
+One small bug was found. This review looked where the others didn't: at the patterns themselves, at
+a machine that's short of cores or memory, and at the release build.
+
+### Bugs
+**1. On a small hat, `mazes` can give plain stripes.**
+- **Input:** `hatchart 64 20 mazes --seed 422`. So do `72 20 mazes --seed 1204`, `64 22 mazes --seed
+  1909` and, with `--steps 40000`, `64 22 mazes --seed 595`.
+- **The right answer** is a maze. Rule 8 in NOTES.md says that mazes always look like mazes on a hat
+  of ordinary size, and README.md says that they do from 64 by 20 to 120 by 60. Rule 6 says that a
+  seed's symbols never change, so those two rules conflict for these seeds.
+- **What it did:** every row is one color all the way around. In the first, rows 4 to 7 and 14 to 17
+  are contrast, and the rest are main. It exits with 0 and gives no warning. The measure in
+  test/looks.py, which the first review also used, counts that chart as a maze.
+- **How much it matters:** it's about one seed in 2,000 at those three sizes, and a knitter can see
+  it and try another. None of 2,000 seeds did it at 13 other sizes from 64 by 21 to 120 by 60.
+
+### For the owner to decide
+**Should a band that comes out as stripes get a warning, as a blank one does?** NOTES.md only says
+that spots can die out on a band of a few rows. They can also turn into upright bars, and mazes into
+plain stripes, and nothing is said. Of seeds 1 to 1,000:
+
+| Hat | Plain stripes | For example |
+|-|-|-|
+| `120 7 spots` | 988, upright | `--seed 1`, the default |
+| `120 8 spots` | 75, upright | `--seed 3` |
+| `24 8 spots` | 221, upright | `--seed 6` |
+| `32 10 mazes` | 250, around the hat | `--seed 1`, the default |
+| `80 10 mazes` | 79, around the hat | `--seed 49` |
+| `120 10 mazes` | 30, around the hat | `--seed 14` |
+
+### What was tried
+- 100 new seeds of each pattern at 10,000 to 90,000 steps, on nine hats from 56 by 24 to 200 by 100.
+  All passed the measure in test/looks.py, and no two were alike. Twenty charts of 120 by 60, from
+  2,000 to a million steps, looked right as pictures. Seeds around 2^32, 2^53, 2^63 and 2^64 differ.
+- 36,000 small hats and bands, and 120 by 60 at each of its first 3,000 steps. The warning came just
+  when the chart was one color.
+- About 50 command lines as a person might mistype them, such as `Spots`, `120x60`, `20,000`,
+  `--directions=false` and a pasted dash. Each was read as meant, or refused with 2. If an option is
+  given twice, the last counts. Odd values of `STET_CORES` and a closed standard error did no harm.
+- With `STET_CORES` up to 256 but only one or two processors allowed, and at low priority beside
+  eight busy loops, each chart was the same as on one core, and took less than a second longer. That
+  includes spots at `--steps` 2^56.
+- Memory limits from 20 to 320 MB, on 1500 by 1500 with directions. Each run gave the whole output
+  or exited with 102, even where the first chart was already printed.
+- 5.3 GB of output, from 17,000 by 17,000 with `--steps 0 --limit 0 --directions`. Every written row
+  came, in order, with all its catches (42 s, 5 GB).
+- Fourteen shapes, from 10 by 100,000 to 100,000 by 10. A stitch's step takes about seven times as
+  long at 2000 by 2000 as at 500 by 500 on one core, and 4000 by 4000 is little worse.
+- `stet release` passes in a copy, and its program printed the same as `stet build`'s for 1,000
+  random command lines. README.md's examples are what the program prints.
