@@ -80,6 +80,17 @@ test "a pattern that dies out is printed with a warning" with scenarios {
   })
 }
 
+const stripes_warning =
+  "hatchart: the chart came out as plain stripes. Try another --seed or a larger hat.\n"
+
+test "plain stripes are printed with a warning" with scenarios {
+  arguments = each("32 10 mazes", "120 7 spots", "40 1 mazes --limit 5", "1 12 mazes")
+  with_tool(() => {
+    ran = run_command(arguments)
+    expect ran.exit_code == 0 and ran.stderr == stripes_warning
+  })
+}
+
 test "a strand that's only too long as it runs into the next row is listed" with scenarios {
   with_tool(() => {
     stdout = """
