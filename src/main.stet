@@ -9,6 +9,7 @@ import ./dish { Count, Hat }
 import ./pattern { Pattern }
 import ./plain
 import ./plan
+import ./printout
 
 // Grows a two-color knitting chart that wraps around a hat without a seam.
 data Options {
@@ -34,6 +35,17 @@ fn main() -> u8 {
   claim if result == 0 and bands.is_mail_unmixed() {
     any cli.read<Options>(_, _, _, _, _) returned options {
       io.printed() == page(options, plain_chart(options))
+    }
+  }
+
+  // It has also given that chart's warning, if it has one, and no other.
+  claim if result == 0 and bands.is_mail_unmixed() {
+    any cli.read<Options>(_, _, _, _, _) returned options {
+      if printout.warning(plain_chart(options).rows) is some(line) {
+        io.print_error.calls.size == 1 and every io.print_error(text) returned _ { text == line }
+      } else {
+        io.print_error never called
+      }
     }
   }
 

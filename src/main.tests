@@ -1,6 +1,6 @@
 // These tests run the real main on a simulated machine.
 import server/scenarios { CommandResult, run_command }
-import ./samples { Limit }
+import ./samples { Few, Limit }
 
 type Stitches = Int where 1 <= it <= 40
 type Rows = Int where 1 <= it <= 12
@@ -70,12 +70,14 @@ test "no hat is refused for its size unless it can't fit in memory" (stitches: C
   expect options.stitches == stitches and options.rows == asked
 }
 
+const one_color_warning =
+  "hatchart: the chart came out in one color. Try another --seed or a larger hat.\n"
+
 test "a pattern that dies out is printed with a warning" with scenarios {
   with_tool(() => {
     ran = run_command("1 1 spots --steps 500")
     expect ran.exit_code == 0 and ran.stdout.contains("\n. 1\n")
-    expect ran.stderr
-      == "hatchart: the chart came out in one color. Try another --seed or a larger hat.\n"
+    expect ran.stderr == one_color_warning
     expect run_command("30 9 spots --steps 20").stderr == ""
   })
 }
@@ -88,6 +90,28 @@ test "plain stripes are printed with a warning" with scenarios {
   with_tool(() => {
     ran = run_command(arguments)
     expect ran.exit_code == 0 and ran.stderr == stripes_warning
+  })
+}
+
+// Young patterns on hats this small are often one color, stripes either way, or nearly stripes.
+test "a chart gets one warning if it's one color or plain stripes, and otherwise none" (
+  stitches: Few,
+  rows: Few,
+  pattern: Pattern,
+  seed: u64,
+  limit: Limit,
+) with scenarios {
+  (steps, extra) = (each(0, 30), each("", " --directions --jogless"))
+  with_tool(() => {
+    arguments = "{stitches} {rows} {pattern.name} --seed {seed} --steps {steps} --limit {limit}"
+    colors = printed_rows(arguments).map(row => row.replace("-", ".").replace("@", "#"))
+    changes_along = colors.any(row => row.contains(".#") or row.contains("#."))
+    changes_up = Set.of(colors).size > 1
+    expect run_command(arguments + extra).stderr == match (changes_along, changes_up) {
+      (false, false) => one_color_warning
+      (true, false) | (false, true) => stripes_warning
+      (true, true) => ""
+    }
   })
 }
 

@@ -153,6 +153,27 @@ spec fn place(done: Int, stitches: Count) -> [u8] {
   signed_decimal(done / stitches + 1) + " stitch " + signed_decimal(done % stitches + 1)
 }
 
+// The line on standard error for a chart that isn't the pattern that was asked for.
+pub spec fn warning(rows: [List<Yarn>]) -> [u8]? {
+  advice = " Try another --seed or a larger hat."
+  if not has_both_colors(rows) { return "hatchart: the chart came out in one color." + advice }
+
+  is_each_row_one_color = every row in rows { not (row.has(:main) and row.has(:contrast)) }
+  are_rows_alike = every row in rows {
+    every other in rows { row == other }
+  }
+
+  if is_each_row_one_color or are_rows_alike {
+    "hatchart: the chart came out as plain stripes." + advice
+  } else {
+    none
+  }
+}
+
+spec fn has_both_colors(rows: [List<Yarn>]) -> Bool {
+  (any row in rows { row.has(:main) }) and any row in rows { row.has(:contrast) }
+}
+
 // The working chart's lines, from the top row down to the one at index `lowest`.
 pub spec fn working_lines_from(rows: [List<Stitch>], lowest: Int) -> [u8] {
   require lowest >= 0
