@@ -22,7 +22,8 @@ stitch 1, but then over half of 120 by 60 hats would still have a catch there.
 6. The same seed gives the same symbols as it always has, exactly those that a plain
    stitch-by-stitch version gives, on any number of cores and however busy they are.
 7. The chart has just the stitches and rows that I asked for, and a flag never hides a stitch's color.
-8. On a hat of ordinary size, spots look like spots and mazes like mazes, and neither comes out blank.
+8. Every printed chart that's one color or plain stripes gets its one warning, and no other chart
+   gets either.
 9. Knitted from the directions, no yarn passes behind more than my limit of uncaught stitches in
    succession, even from one row into the next, and a strand within my limit has no catch.
 10. No catch sits directly above another unless every stitch that it could take was blocked, and the
@@ -53,9 +54,11 @@ stitch 1, but then over half of 120 by 60 hats would still have a catch there.
   many stitches of one color as it can, up to a catch or the row's end.
 - The directions' totals have commas in their numbers, and written rows don't. A color's total
   includes its catches.
-- The pattern repeats about every 10 stitches on any hat, and a stitch is taken to be square. Spots
-  can die out on a very small hat, or a band of only a few rows. A chart of one color is still
-  printed, with a warning on standard error, and the exit code is 0.
+- On a hat of ordinary size, at the default steps, nearly every seed's spots look like spots and its
+  mazes like mazes, and repeat about every 10 stitches. That isn't promised of any one seed, since
+  rule 6 keeps its chart. A stitch is taken to be square.
+- A warning is printed after the whole output. If output is lost, the message about that takes its
+  place.
 - A negative `--shift` moves the pattern to the right.
 - Only memory limits a hat's size. A wrong command line exits with 2, output that can't be written
   with 1, and running out of memory with 102.

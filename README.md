@@ -55,6 +55,25 @@ moves the flags, but it may add strands to the second list, or take some away.
 | `--directions` | | Adds a working chart, written rows and totals, with every catch placed |
 | `--jogless` | | Moves catches off stitch 1 of each row. It needs `--directions` |
 
+### If the pattern doesn't come out
+Not every seed grows spots or a maze. A chart can come out in one color, or as plain stripes. It's
+still printed and the exit code is 0, but one of these follows on standard error:
+
+    hatchart: the chart came out in one color. Try another --seed or a larger hat.
+    hatchart: the chart came out as plain stripes. Try another --seed or a larger hat.
+
+A chart is plain stripes if it has both colors, and either each row is one color or all its rows are
+alike. Only colors count, and not flags or catches. So a hat of one row, or one stitch around, always
+gets one warning or the other.
+
+Stripes are common on a narrow band. `32 10 mazes` gives them for one seed in four, and `120 7 spots`
+for nearly all. They're rare on a whole hat: of seeds 1 to 2,000, only 422 gives them for `64 20
+mazes`, and none does for either pattern at 120 by 60.
+
+**A chart that's only nearly stripes gets no warning,** even if it's just one stitch away. `64 20
+mazes --seed 1063` is upright bars that waver a little, and nothing is said. So look at a chart
+before you knit it.
+
 ## Directions to knit from
 The lists say which strands to catch, and `--directions` says where. A catch is a stitch that's
 knitted in its own color, with the other yarn caught behind it. After its usual output,
@@ -171,6 +190,8 @@ once, set `STET_CORES=1`.
   that chart and its lists, with just the stitches and rows that were asked for, and then its
   directions if `--directions` was given. `--jogless` only affects the heading and the directions.
   A run only returns another code if the command line is refused or output is lost (src/main.stet).
+- **A chart of one color or plain stripes gets its one warning,** and no other chart gets either, in
+  every run that prints a chart and exits with 0 (src/main.stet and src/printout.stet).
 
 **Where the proofs stop:**
 - Each catch is only judged against those that are already placed, so the hat as a whole may not be
@@ -196,7 +217,7 @@ once, set `STET_CORES=1`.
 - Spots and mazes look like themselves, on hats from 64 by 20 to 120 by 60.
 - How the command line is read, and which ones are refused. No hat is refused for its size unless it
   has over 2^48 stitches, and the largest that the tests grow is 1100 by 1000.
-- The heading, the keys, the ruler, and the warning of a blank chart.
+- The heading, the keys and the ruler.
 
 **Checked at run time,** where a mistake would stop the program before it printed a wrong chart:
 - Each band gets the right rows from its neighbors, at the right step, before it goes on.

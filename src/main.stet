@@ -58,9 +58,7 @@ fn main() -> u8 {
     return io.report(1, "hatchart: the chart is incomplete: {e}")
   }
 
-  if knitted.is_one_color() {
-    io.print_error("hatchart: the chart came out in one color. Try another --seed or a larger hat.")
-  }
+  if knitted.warning() is some(line) { io.print_error(line) }
 
   0
 }

@@ -155,6 +155,8 @@ spec fn place(done: Int, stitches: Count) -> [u8] {
 
 // The line on standard error for a chart that isn't the pattern that was asked for.
 pub spec fn warning(rows: [List<Yarn>]) -> [u8]? {
+  opaque
+
   advice = " Try another --seed or a larger hat."
   if not has_both_colors(rows) { return "hatchart: the chart came out in one color." + advice }
 
