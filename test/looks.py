@@ -24,17 +24,28 @@ def shape_sizes(contrast, stitches):
     return sizes
 
 
+def looks_like(pattern, contrast, stitches, rows):
+    if not 0.2 < len(contrast) / (stitches * rows) < 0.6:
+        return False
+
+    # A rosette has about 35 stitches, so a shape of over 80 is a winding line.
+    in_lines = sum(size for size in shape_sizes(contrast, stitches) if size > 80)
+    if pattern == "spots":
+        return in_lines < len(contrast) / 3
+    return in_lines > len(contrast) * 2 / 3
+
+
+def grows_its_pattern(stitches, rows, pattern, seed):
+    return looks_like(pattern, contrast_stitches(stitches, rows, pattern, seed), stitches, rows)
+
+
 # Small hats get the most seeds, since that's where a pattern is likeliest to die out.
 for stitches, rows, seeds in [(120, 60, 2), (72, 30, 3), (64, 20, 8)]:
     for pattern in ["spots", "mazes"]:
         for seed in range(1, seeds + 1):
             case = (stitches, rows, pattern, seed)
-            contrast = contrast_stitches(*case)
-            assert 0.2 < len(contrast) / (stitches * rows) < 0.6, case
+            assert grows_its_pattern(*case), case
 
-            # A rosette has about 35 stitches, so a shape of over 80 is a winding line.
-            in_lines = sum(size for size in shape_sizes(contrast, stitches) if size > 80)
-            if pattern == "spots":
-                assert in_lines < len(contrast) / 3, case
-            else:
-                assert in_lines > len(contrast) * 2 / 3, case
+# These seeds grow plain stripes.
+for case in [(64, 20, "mazes", 422), (72, 20, "mazes", 1204), (120, 7, "spots", 1)]:
+    assert not grows_its_pattern(*case), case
