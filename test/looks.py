@@ -1,6 +1,7 @@
 #!/usr/bin/env python3
 """Grows full-size charts with the built program, and checks that they look like their pattern."""
 import os
+import random
 import re
 import subprocess
 
@@ -49,3 +50,15 @@ for stitches, rows, seeds in [(120, 60, 2), (72, 30, 3), (64, 20, 8)]:
 # These seeds grow plain stripes.
 for case in [(64, 20, "mazes", 422), (72, 20, "mazes", 1204), (120, 7, "spots", 1)]:
     assert not grows_its_pattern(*case), case
+
+# Plain stripes are neither pattern, whichever way they run and however wide they are.
+rng = random.Random(1)
+for _ in range(200):
+    stitches, rows, is_upright = rng.randint(1, 120), rng.randint(1, 60), rng.choice([False, True])
+    colors = []
+    while len(colors) < max(stitches, rows):
+        colors += [False] * rng.randint(1, 12) + [True] * rng.randint(1, 8)
+    places = [(x, y) for x in range(stitches) for y in range(rows)]
+    contrast = {(x, y) for x, y in places if colors[x if is_upright else y]}
+    for pattern in ["spots", "mazes"]:
+        assert not looks_like(pattern, contrast, stitches, rows), (pattern, stitches, rows, colors)
