@@ -214,7 +214,9 @@ once, set `STET_CORES=1`.
   directions are those that a separate script works out from the first chart (test/directions.py).
 - The reaction follows Gray-Scott's equations, dye spreads to just its neighbors, and the join gets
   its share of the starting drops.
-- Spots and mazes look like themselves, on hats from 64 by 20 to 120 by 60.
+- Spots and mazes look like themselves for the first few seeds, on three hats from 64 by 20 to 120
+  by 60 (test/looks.py). That's a rough measure, of the share of contrast and the sizes of its
+  shapes. It refuses plain stripes, but not a chart that's nearly stripes.
 - How the command line is read, and which ones are refused. No hat is refused for its size unless it
   has over 2^48 stitches, and the largest that the tests grow is 1100 by 1000.
 - The heading, the keys and the ruler.

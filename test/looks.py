@@ -29,6 +29,11 @@ def looks_like(pattern, contrast, stitches, rows):
     if not 0.2 < len(contrast) / (stitches * rows) < 0.6:
         return False
 
+    # In plain stripes, every row or column that has any contrast has it from end to end.
+    columns_used, rows_used = {x for x, _ in contrast}, {y for _, y in contrast}
+    if len(contrast) in (len(rows_used) * stitches, len(columns_used) * rows):
+        return False
+
     # A rosette has about 35 stitches, so a shape of over 80 is a winding line.
     in_lines = sum(size for size in shape_sizes(contrast, stitches) if size > 80)
     if pattern == "spots":
