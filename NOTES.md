@@ -1,12 +1,7 @@
 # Notes
 
 ## Open questions about the spec
-**Where should `--jogless` put a catch that can't go on stitch 2?** The ticket moves every catch
-from stitch 1 to stitch 2. For about two in five on a 120 by 60 hat, that would carry the yarn past
-the limit (rule 9) or stack the catch needlessly (rule 10). Those rules win, so such a catch takes
-the nearest other stitch that keeps them, usually the last of the row before. In `32 10 spots --seed
-13 --directions --jogless`, row 10's goes to row 9 stitch 32. The alternative is to leave it on
-stitch 1, but then over half of 120 by 60 hats would still have a catch there.
+None.
 
 ## Rules that must always hold
 1. Taking each row as a ring, every strand that's longer than my limit is flagged, even if it
@@ -33,6 +28,8 @@ stitch 1, but then over half of 120 by 60 hats would still have a catch there.
 12. `--jogless` changes no stitch's color, no flag and neither list of strands.
 13. With `--jogless`, every catch that's knitted before the hat's first catch on a stitch 1 stays
     where it is without it. So a hat with none there keeps all its catches.
+14. With `--jogless`, the line after the totals names just the rows that begin with a catch in the
+    written rows. It's left out if there are none, or without `--jogless`.
 
 ## Other rules
 - A strand's length is the number of stitches that it passes behind. One that's exactly as long as
@@ -45,15 +42,16 @@ stitch 1, but then over half of 120 by 60 hats would still have a catch there.
 - The first line of the output is the command that grows the same chart again. It ends with
   `--directions` if that was given, and then `--jogless` if that was.
 - With `--jogless`, a catch that would go on stitch 1 of any row goes on stitch 2, unless that
-  breaks rule 9 or 10. It only stays on stitch 1 if those rules leave it nothing but a stitch 1, as
-  with limit 0 or on a hat that's one stitch around. Placing goes on from where the catch now is.
+  breaks rule 9 or 10. Then it takes the nearest stitch that keeps them. It only stays on stitch 1
+  if those rules leave it nothing but a stitch 1, as with limit 0 or on a hat that's one stitch
+  around. Placing goes on from where the catch now is.
 - `--jogless` without `--directions` is a wrong command line.
 - Catches follow the needles, so stitches that are flagged across the join get none if their strands
   on the needles are within the limit.
 - In a written row, each catch is a step of its own, even beside another. Every other step takes as
   many stitches of one color as it can, up to a catch or the row's end.
-- The directions' totals have commas in their numbers, and written rows don't. A color's total
-  includes its catches.
+- The directions' totals have commas in their numbers. Written rows don't, and nor do the row
+  numbers in the line after the totals. A color's total includes its catches.
 - On a hat of ordinary size, at the default steps, nearly every seed's spots look like spots and its
   mazes like mazes, and repeat about every 10 stitches. That isn't promised of any one seed, since
   rule 6 keeps its chart. A stitch is taken to be square.
