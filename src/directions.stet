@@ -175,3 +175,16 @@ fn stacked_on(below: [Stitch], row: [Stitch]) -> Int {
 
   count
 }
+
+// A line that names the rows whose stitch 1 is a catch, or nothing if there are none.
+pub fn Directions.first_stitch_notice(self) -> Text {
+  var numbers = List<Text>()
+  for index, row in @rows {
+    if row[0].is_catch { numbers.push("{index + 1}") }
+  }
+
+  if numbers.is_empty() { return "" }
+
+  noun = if numbers.size == 1 { "row" } else { "rows" }
+  "Still a catch on stitch 1: {noun} {numbers.join(", ")}.\n"
+}

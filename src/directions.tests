@@ -91,6 +91,16 @@ test "the totals have commas, and only mention stacked catches if there are any"
     == "Stitches: 2,200 MC, 1,200 CC. Catches: 3,400. Stacked: 1,700.\n"
 }
 
+test "the notice names any number of rows, with no commas within their numbers" {
+  expect Directions(chart_of(["..", ".."]), 4).first_stitch_notice() == ""
+  expect Directions(chart_of(List.filled(2400, "#"[..])), 2399).first_stitch_notice()
+    == "Still a catch on stitch 1: row 1200.\n"
+
+  tall = Directions(chart_of(List.filled(1200, "#."[..])), 0).first_stitch_notice()
+  expect tall.starts_with("Still a catch on stitch 1: rows 1, 2, 3, ") and tall.count(",") == 1199
+  expect tall.ends_with(", 999, 1000, " + List.filled_by(200, i => "{1001 + i}").join(", ") + ".\n")
+}
+
 test "the totals count what the working chart shows" (
   stitches: Few,
   rows: Few,

@@ -81,7 +81,7 @@ fn print_page(options: Options, knitted: Chart) {
 
   print_chart(options, knitted)
   if options.directions {
-    print_directions(Directions(knitted, options.limit, options.jogless))
+    print_directions(Directions(knitted, options.limit, options.jogless), options.jogless)
   }
 }
 
@@ -96,13 +96,14 @@ fn print_chart(options: Options, knitted: Chart) {
   })
 }
 
-fn print_directions(worked: Directions) {
-  claim if succeeds { io.printed() == directions_text(worked) }
+fn print_directions(worked: Directions, is_jogless: Bool) {
+  claim if succeeds { io.printed() == directions_text(worked, is_jogless) }
 
   io.with_stdout(add => {
     add("\n{worked.working_chart()}\n")
     add(worked.written_rows())
     add("\n{worked.totals()}")
+    if is_jogless { add(worked.first_stitch_notice()) }
   })
 }
 
@@ -115,7 +116,7 @@ fn plain_chart(options: Options) -> Chart {
 spec fn page(options: Options, knitted: Chart) -> [u8] {
   chart_text(options, knitted)
     + if options.directions {
-      directions_text(Directions(knitted, options.limit, options.jogless))
+      directions_text(Directions(knitted, options.limit, options.jogless), options.jogless)
     } else {
       []
     }
@@ -127,10 +128,16 @@ spec fn chart_text(options: Options, knitted: Chart) -> [u8] {
   heading(options) + "\n" + knitted.text(options.limit) + "\n" + knitted.strand_list(options.limit)
 }
 
-spec fn directions_text(worked: Directions) -> [u8] {
+spec fn directions_text(worked: Directions, is_jogless: Bool) -> [u8] {
   opaque
 
-  "\n" + worked.working_chart() + "\n" + worked.written_rows() + "\n" + worked.totals()
+  "\n"
+    + worked.working_chart()
+    + "\n"
+    + worked.written_rows()
+    + "\n"
+    + worked.totals()
+    + if is_jogless { worked.first_stitch_notice() } else { "" }
 }
 
 // The command that grows this chart again.

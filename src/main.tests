@@ -405,9 +405,12 @@ test "--jogless moves a catch to stitch 2 in the working chart and the written r
 }
 
 test "--jogless leaves a catch on a row's last stitch, or on a hat of one stitch" with scenarios {
-  arguments = each("24 8 mazes --seed 39 --shift 1", "1 9 spots")
+  (arguments, notice) = each(
+    ("24 8 mazes --seed 39 --shift 1", ""),
+    ("1 9 spots", "Still a catch on stitch 1: row 5.\n"),
+  )
   with_tool(() => {
-    expect printed_directions("{arguments} --jogless") == printed_directions(arguments)
+    expect printed_directions("{arguments} --jogless") == printed_directions(arguments) + notice
   })
 }
 
@@ -421,5 +424,17 @@ test "--jogless moves a catch back if the yarn can't be carried to stitch 2" wit
       ......o......o......o.....o..... 10
       o......o.......o......o......o.. 9
       """)
+  })
+}
+
+test "--jogless names the rows that still begin with a catch, after the totals" with scenarios {
+  (arguments, ending) = each(
+    ("24 8 spots --seed 45 --limit 2", "Catches: 54.\nStill a catch on stitch 1: row 7.\n"),
+    ("32 10 mazes --seed 32 --limit 2", " 118.\nStill a catch on stitch 1: rows 3, 5, 7, 9.\n"),
+    ("3 2 spots --limit 0", "Stacked: 3.\nStill a catch on stitch 1: rows 1, 2.\n"),
+  )
+  with_tool(() => {
+    expect printed_directions("{arguments} --jogless").ends_with(ending)
+    expect not printed_directions(arguments).contains("Still a catch")
   })
 }

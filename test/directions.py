@@ -53,7 +53,11 @@ def check(stitches, rows, limit, options):
     assert written_rows.split("\n") == written, arguments
     counts = f"{colors.count('.'):,} MC, {colors.count('#'):,} CC. Catches: {len(catches):,}."
     remark = f" Stacked: {stacked:,}." if stacked else ""
-    assert totals == f"Stitches: {counts}{remark}\n", arguments
+    left = re.findall(r"^Row (\d+): k1 .C \(catch\)", written_rows, re.M)
+    notice = ""
+    if left and "--jogless" in arguments:
+        notice = f"Still a catch on stitch 1: row{'s' * (len(left) > 1)} {', '.join(left)}.\n"
+    assert totals == f"Stitches: {counts}{remark}\n{notice}", arguments
 
 
 for pattern in ["spots", "mazes"]:
@@ -64,3 +68,4 @@ for pattern in ["spots", "mazes"]:
 
 check(1100, 1000, 7, "spots --steps 20")
 check(1100, 1000, 7, "spots --steps 20 --jogless")
+check(3, 2000, 1, "spots --steps 20 --jogless")

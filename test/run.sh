@@ -43,4 +43,14 @@ expect_checksum '4169064276 1671' 24 8 mazes --jogless --seed 39 --shift 1 --dir
 expect_checksum '2596518244 2906' 32 10 spots --seed 10 --directions --jogless
 expect_checksum '1151190592 5881' 48 12 mazes --seed 33 --limit 5 --directions --jogless
 expect_checksum '3924468453 3433' 32 10 spots --seed 13 --limit 5 --directions --jogless
-expect_checksum '3713010860 922' 1 9 spots --directions --jogless
+expect_checksum '3616384255 956' 1 9 spots --directions --jogless
+
+# These are the owner's examples of plain stripes, and of catches that stay on stitch 1.
+expect_checksum '188127867 3220' 64 20 mazes --seed 422
+expect_checksum '3032473815 3241' 120 7 spots
+expect_checksum '706694637 621' 40 1 mazes --limit 5
+expect_checksum '3949479555 356' 1 12 mazes
+expect_checksum '251668940 3719' 24 8 spots --seed 45 --limit 2 --directions --jogless
+expect_checksum '2431083951 5345' 32 10 mazes --seed 32 --limit 2 --directions --jogless
+expect_checksum '1537661429 5275' 32 10 mazes --seed 32 --limit 2 --directions
+expect_checksum '3961160448 1049' 3 2 spots --limit 0 --directions --jogless
