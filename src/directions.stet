@@ -102,6 +102,7 @@ pub fn steps(row: [Stitch]) -> List<Step> {
   claim never panics
   claim terminates
   claim knitted_from(result) == row
+  claim result.first()?.stitch == row.first()
   claim every step in result {
     if step.stitch.is_catch { step.count == 1 } else { step.count >= 1 }
   }
@@ -178,8 +179,12 @@ fn stacked_on(below: [Stitch], row: [Stitch]) -> Int {
 
 // A line that names the rows whose stitch 1 is a catch, or nothing if there are none.
 pub fn Directions.first_stitch_notice(self) -> Text {
+  claim result == printout.first_stitch_notice(@rows)
+
   var numbers = List<Text>()
   for index, row in @rows {
+    invariant numbers == printout.rows_that_begin_with_a_catch(@rows, index)
+
     if row[0].is_catch { numbers.push("{index + 1}") }
   }
 

@@ -250,3 +250,25 @@ pub spec fn stacked_count(rows: [List<Stitch>], end: Int) -> Int {
 pub spec fn stacked_on(below: [Stitch], row: [Stitch], end: Int) -> Int {
   range_list(0, end).count(at => row.get(at)?.is_catch == true and below.get(at)?.is_catch == true)
 }
+
+pub spec fn first_stitch_notice(rows: [List<Stitch>]) -> [u8] {
+  numbers = rows_that_begin_with_a_catch(rows, rows.size)
+  if numbers.is_empty() { return [] }
+  "Still a catch on stitch 1: row"
+    + (if numbers.size > 1 { "s " } else { " " })
+    + numbers.join(", ")
+    + ".\n"
+}
+
+// The numbers of those among the first `end` written rows whose first step is a catch.
+pub spec fn rows_that_begin_with_a_catch(rows: [List<Stitch>], end: Int) -> [[u8]] {
+  require end <= rows.size
+
+  if end <= 0 { return [] }
+  earlier = rows_that_begin_with_a_catch(rows, end - 1)
+  if steps(rows[end - 1]).first() is some(step) and step.stitch.is_catch {
+    earlier + [signed_decimal(end)]
+  } else {
+    earlier
+  }
+}
