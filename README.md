@@ -53,7 +53,7 @@ moves the flags, but it may add strands to the second list, or take some away.
 | `--steps N` | 20000 | Says how long the pattern grows |
 | `--shift N` | 0 | Moves the pattern N stitches to the left, to choose what falls on the join |
 | `--directions` | | Adds a working chart, written rows and totals, with every catch placed |
-| `--jogless` | | Moves catches off stitch 1 of each row. It needs `--directions` |
+| `--jogless` | | Moves catches off stitch 1, and names the rows where one stays. It needs `--directions` |
 
 ### If the pattern doesn't come out
 Not every seed grows spots or a maze. A chart can come out in one color, or as plain stripes. It's
@@ -63,12 +63,12 @@ still printed and the exit code is 0, but one of these follows on standard error
     hatchart: the chart came out as plain stripes. Try another --seed or a larger hat.
 
 A chart is plain stripes if it has both colors, and either each row is one color or all its rows are
-alike. Only colors count, and not flags or catches. So a hat of one row, or one stitch around, always
-gets one warning or the other.
+alike. Only colors count, and not flags or catches. So a hat of one row, or one stitch around,
+always gets one warning or the other.
 
-Stripes are common on a narrow band. `32 10 mazes` gives them for one seed in four, and `120 7 spots`
-for nearly all. They're rare on a whole hat: of seeds 1 to 2,000, only 422 gives them for `64 20
-mazes`, and none does for either pattern at 120 by 60.
+Stripes are common on a narrow band. `32 10 mazes` gives them for one seed in four, and
+`120 7 spots` for nearly all. They're rare on a whole hat: of seeds 1 to 2,000, only 422 gives them
+for `64 20 mazes`, and none does for either pattern at 120 by 60.
 
 **A chart that's only nearly stripes gets no warning,** even if it's just one stitch away. `64 20
 mazes --seed 1063` is upright bars that waver a little, and nothing is said. So look at a chart
@@ -135,6 +135,13 @@ one of the first limit + 1 of the R stitches, and to an unblocked one if there i
   that's one stitch around, and it's common with limit 1 or 2. With limit 3, 4, 5 or 7, it didn't
   happen in 400 hats of 120 by 60.
 
+If any catch stays, one last line follows the totals, and names every row that begins with one, from
+the bottom up. `hatchart 120 60 spots --limit 2 --directions --jogless` ends with this:
+
+    Still a catch on stitch 1: rows 27, 44.
+
+The line is left out if there are none, or without `--jogless`.
+
 ## How it grows
 It runs Gray-Scott reaction and diffusion with one cell for each stitch. The sides are joined, and
 nothing flows past the top or bottom row. Levels are 16-bit whole numbers, and SIMD steps 32
@@ -182,6 +189,9 @@ once, set `STET_CORES=1`.
 - **`--jogless` keeps the earlier catches.** Those before the hat's first catch on a stitch 1 stay
   where they were. If there's no such catch, or the hat is one stitch around, the catches don't
   change at all (src/catches.stet).
+- **`--jogless` tells you where a catch stays.** Its last line names just the written rows that
+  begin with a catch, once each and from the bottom up, and is left out just if there are none
+  (src/directions.stet and src/printout.stet).
 - **The directions agree with the chart.** The working chart and the written rows both have the
   first chart's colors, stitch for stitch, and just those catches. Each catch is a step of its own,
   and every other step is as long as it can be. The totals count each color's stitches, the catches,
@@ -191,7 +201,8 @@ once, set `STET_CORES=1`.
   directions if `--directions` was given. `--jogless` only affects the heading and the directions.
   A run only returns another code if the command line is refused or output is lost (src/main.stet).
 - **A chart of one color or plain stripes gets its one warning,** and no other chart gets either, in
-  every run that prints a chart and exits with 0 (src/main.stet and src/printout.stet).
+  every run that prints a chart and exits with 0 (src/main.stet, src/chart.stet and
+  src/printout.stet).
 
 **Where the proofs stop:**
 - Each catch is only judged against those that are already placed, so the hat as a whole may not be
@@ -219,7 +230,8 @@ once, set `STET_CORES=1`.
   shapes. It refuses plain stripes, but not a chart that's nearly stripes.
 - How the command line is read, and which ones are refused. No hat is refused for its size unless it
   has over 2^48 stitches, and the largest that the tests grow is 1100 by 1000.
-- The heading, the keys and the ruler.
+- The heading, the keys and the ruler, and that nothing but a warning goes to standard error in a
+  run that succeeds.
 
 **Checked at run time,** where a mistake would stop the program before it printed a wrong chart:
 - Each band gets the right rows from its neighbors, at the right step, before it goes on.

@@ -55,6 +55,8 @@ No bug was found. This review looked hardest at what's new since the last: the s
 unless they say otherwise.
 
 ### For the owner to decide
+All three have since been settled, and NOTES.md has the rules.
+
 **Should a catch go anywhere but stitch 2?** The ticket says stitch 2, and NOTES.md already asks
 this. At the default limit, 620 of 1,007 moved catches went there. The rest went to the row before,
 320 to its last stitch and 67 to the one before that. On stitch 2, 226 of those would have carried
@@ -105,6 +107,8 @@ already calls those three only tested.
 ## 2027-01-07, second review
 One small bug was found. This review looked where the others didn't: at the patterns themselves, at
 a machine that's short of cores or memory, and at the release build.
+
+The bug and the question below have since been settled: plain stripes get a warning.
 
 ### Bugs
 **1. On a small hat, `mazes` can give plain stripes.**
