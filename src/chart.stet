@@ -24,32 +24,6 @@ pub spec fn Chart.shows(self, grown: Dish, pattern: Pattern) -> Bool {
   }
 }
 
-fn Chart.is_one_color(self) -> Bool {
-  claim result
-    == ((every row in @rows { not row.has(:main) })
-      or every row in @rows { not row.has(:contrast) })
-
-  Yarn.all.any(yarn => @rows.all(row => not row.has(yarn)))
-}
-
-// The stripes may go around the hat, or be upright.
-fn Chart.is_plain_stripes(self) -> Bool {
-  not @is_one_color()
-    and (@rows.all(row => row.all(yarn => yarn == row[0])) or @rows.all(row => row == @rows[0]))
-}
-
-pub fn Chart.warning(self) -> Str? {
-  claim result == printout.warning(@rows)
-
-  if @is_one_color() {
-    "hatchart: the chart came out in one color. Try another --seed or a larger hat."
-  } else if @is_plain_stripes() {
-    "hatchart: the chart came out as plain stripes. Try another --seed or a larger hat."
-  } else {
-    none
-  }
-}
-
 table symbol(yarn: Yarn, is_flagged: Bool) -> u8 {
   :main     | false => '.'
   :main     | true  => '-'

@@ -66,20 +66,6 @@ test "the second list has commas in its total, and none in its lines" {
     """
 }
 
-expect chart_of(["..", ".."]).is_one_color() and chart_of(["##"]).is_one_color()
-expect not chart_of(["..", "##"]).is_one_color()
-
-expect chart_of(["..", "##", "##"]).is_plain_stripes() and chart_of([".", "#"]).is_plain_stripes()
-expect chart_of([".##", ".##"]).is_plain_stripes() and chart_of(["#.."]).is_plain_stripes()
-expect not chart_of(["##", "##"]).is_plain_stripes() and not chart_of(["."]).is_plain_stripes()
-
-test "a chart that's one stitch away from plain stripes isn't plain stripes" {
-  var chart = chart_of(each(["....", "####", "...."], [".##.", ".##.", ".##."]))
-  edit yarn = chart.rows[each(0..3)][each(0..4)]
-  yarn = if yarn is :main { :contrast } else { :main }
-  expect not chart.is_plain_stripes()
-}
-
 // Returns the first and last stitches of each stitch's run, all counted in knitting order.
 fn run_ends(chart: Chart) -> List<(Int, Int)> {
   color = chart.rows.flat_map(row => row)

@@ -10,6 +10,7 @@ import ./pattern { Pattern }
 import ./plain
 import ./plan
 import ./printout
+import ./warnings
 
 // Grows a two-color knitting chart that wraps around a hat without a seam.
 data Options {
@@ -58,7 +59,7 @@ fn main() -> u8 {
     return io.report(1, "hatchart: the chart is incomplete: {e}")
   }
 
-  if knitted.warning() is some(line) { io.print_error(line) }
+  if warnings.warning_for(knitted) is some(warning) { io.print_error(warning.line()) }
 
   0
 }
