@@ -2,8 +2,7 @@
 import ./dish { Count, Dish }
 import ./pattern { Pattern, Yarn }
 import ./printout
-import ./spiral
-import ./strands { Strand }
+import ./strands
 
 pub data Chart { stitches: Count, rows: List<List<Yarn>> }
   where every row in rows { row.size == stitches }
@@ -70,92 +69,6 @@ fn add_symbols(edit text: Text, row: [Yarn], limit: Size) {
 
     text.push(symbol(yarn, flagged[stitch]))
   }
-}
-
-// Lists the long strands of each row as a ring, and then any that run from one row into the next.
-pub fn Chart.strand_list(self, limit: Size) -> Text {
-  spec knitted = spiral.knitting_order(@rows, @stitches)
-  spec found = spiral.long_crossings(knitted, @stitches, limit)
-  claim result
-    == printout.first_list(@rows, limit, found.size > 0)
-      + printout.second_list(found, knitted, @stitches, limit)
-
-  order = spiral.knitting_order(@rows, @stitches)
-  crossings = spiral.long_crossings(order, @stitches, limit)
-  @ring_list(limit, crossings.size > 0) + crossing_list(crossings, order, @stitches, limit)
-}
-
-// Has a line for each row with long strands, in knitting order.
-fn Chart.ring_list(self, limit: Size, has_crossings: Bool) -> Text {
-  claim result == printout.first_list(@rows, limit, has_crossings)
-
-  var lines = "", count = 0
-  for index, row in @rows {
-    invariant lines == printout.list(@rows, limit, index)
-    invariant count == printout.strand_count(@rows, limit, index)
-    invariant if count == 0 { lines.is_empty() }
-
-    found = strands.long_strands(row, limit)
-    if found.is_empty() { continue }
-
-    count += found.size
-    entries = found.map(strand => describe(strand, row))
-    lines.add("Row {index + 1}: {entries.join("; ")}\n")
-  }
-
-  if count == 0 and has_crossings { return "No strand within a row is {longer_than(limit)}.\n" }
-  if count == 0 { return "No strand is {longer_than(limit)}.\n" }
-
-  "{total(count, limit)}. Catch the yarn that's named as you knit these stitches.\n{lines}"
-}
-
-fn crossing_list(crossings: [Strand], order: [Yarn], stitches: Count, limit: Size) -> Text {
-  claim result == printout.second_list(crossings, order, stitches, limit)
-
-  if crossings.is_empty() { return "" }
-
-  lines = crossings.map(strand => describe_crossing(strand, order, stitches))
-  "\nFrom one row into the next, {total(crossings.size, limit)}."
-    + " Catch the yarn that's named here too.\n{lines.join("\n")}\n"
-}
-
-fn total(count: Int, limit: Size) -> Text {
-  "{count.with_noun("strand is", "strands are")} {longer_than(limit)}"
-}
-
-fn longer_than(limit: Size) -> Text { "longer than {limit.with_noun("stitch", "stitches")}" }
-
-fn carried_behind(knitted: Yarn) -> Yarn {
-  if knitted is :main { :contrast } else { :main }
-}
-
-fn describe(strand: Strand, row: [Yarn]) -> Text {
-  require strand.first < row.size, 1 <= strand.length <= row.size
-  claim if strands.is_strand(row, strand.first, strand.length) {
-    result == printout.entry(strand, row)
-  }
-
-  carried = carried_behind(row[strand.first])
-  end = strand.first + strand.length
-  (last, remark) = if strand.length == row.size {
-    (end, ", all the way around")
-  } else if end > row.size {
-    (end - row.size, ", across the join")
-  } else {
-    (end, "")
-  }
-
-  "{carried.name} {strand.first + 1}-{last} ({strand.length}{remark})"
-}
-
-fn describe_crossing(strand: Strand, order: [Yarn], stitches: Count) -> Text {
-  require strand.first < order.size, strand.length >= 1
-  claim result == printout.crossing_entry(strand, order, stitches)
-
-  (first, last) = (strand.first, strand.first + strand.length - 1)
-  "Row {first / stitches + 1} stitch {first % stitches + 1}"
-    + " to row {last / stitches + 1} stitch {last % stitches + 1}:"
-    + " {carried_behind(order[first]).name} ({strand.length})"
 }
 
 // Marks stitch 1 and every tenth stitch. Each number begins at its tick.

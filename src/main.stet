@@ -6,6 +6,7 @@ import ./bands { Job }
 import ./chart { Chart }
 import ./directions { Directions }
 import ./dish { Count, Hat }
+import ./lists
 import ./pattern { Pattern }
 import ./plain
 import ./plan
@@ -93,7 +94,7 @@ fn print_chart(options: Options, knitted: Chart) {
     add("{heading(options)}\n")
     add(knitted.text(options.limit))
     add("\n")
-    add(knitted.strand_list(options.limit))
+    add(lists.text(knitted, options.limit))
   })
 }
 
@@ -126,7 +127,7 @@ spec fn page(options: Options, knitted: Chart) -> [u8] {
 spec fn chart_text(options: Options, knitted: Chart) -> [u8] {
   opaque
 
-  heading(options) + "\n" + knitted.text(options.limit) + "\n" + knitted.strand_list(options.limit)
+  heading(options) + "\n" + knitted.text(options.limit) + "\n" + lists.text(knitted, options.limit)
 }
 
 spec fn directions_text(worked: Directions, is_jogless: Bool) -> [u8] {

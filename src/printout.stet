@@ -51,7 +51,7 @@ pub proof fn reads_back(row: [Yarn], limit: Int, stitch: Int) {
 // The list that takes each row as a ring, under its total.
 pub spec fn first_list(rows: [List<Yarn>], limit: Size, has_second_list: Bool) -> [u8] {
   summary(strand_count(rows, limit, rows.size), limit, has_second_list)
-    + list(rows, limit, rows.size)
+    + first_list_lines(rows, limit, rows.size)
 }
 
 spec fn summary(count: Int, limit: Int, has_second_list: Bool) -> [u8] {
@@ -86,20 +86,20 @@ pub spec fn strand_count(rows: [List<Yarn>], limit: Size, end: Int) -> Int {
   }
 }
 
-// The list for the first `end` rows, which has a line for each one that has long strands.
-pub spec fn list(rows: [List<Yarn>], limit: Size, end: Int) -> [u8] {
+// A line for each of the first `end` rows that has long strands.
+pub spec fn first_list_lines(rows: [List<Yarn>], limit: Size, end: Int) -> [u8] {
   require end <= rows.size
 
   if end <= 0 { return [] }
-  (earlier, row) = (list(rows, limit, end - 1), rows[end - 1])
-  entries = long_strands(row, limit).map(strand => entry(strand, row))
+  (earlier, row) = (first_list_lines(rows, limit, end - 1), rows[end - 1])
+  entries = long_strands(row, limit).map(strand => first_list_entry(strand, row))
   if entries.is_empty() { return earlier }
   earlier + "Row " + signed_decimal(end) + ": " + entries.join("; ") + "\n"
 }
 
 // Names the yarn that isn't being knitted, the first and last stitches that it passes behind, and
 // how many those are.
-pub spec fn entry(strand: Strand, row: [Yarn]) -> [u8] {
+pub spec fn first_list_entry(strand: Strand, row: [Yarn]) -> [u8] {
   opaque
 
   carried = if row.get(strand.first) == Yarn.contrast { "main" } else { "contrast" }
@@ -125,18 +125,18 @@ pub spec fn entry(strand: Strand, row: [Yarn]) -> [u8] {
 
 // The strands that run from one row into the next, after a blank line and their total. With no
 // strands, nothing is printed.
-pub spec fn second_list(crossings: [Strand], order: [Yarn], stitches: Count, limit: Int) -> [u8] {
-  if crossings.is_empty() { return [] }
+pub spec fn second_list(found: [Strand], order: [Yarn], stitches: Count, limit: Int) -> [u8] {
+  if found.is_empty() { return [] }
   "\nFrom one row into the next, "
-    + strands_are(crossings.size)
+    + strands_are(found.size)
     + too_long(limit)
     + " Catch the yarn that's named here too.\n"
-    + crossings.map(strand => crossing_entry(strand, order, stitches)).join("\n")
+    + found.map(strand => second_list_entry(strand, order, stitches)).join("\n")
     + "\n"
 }
 
 // Gives the first and last stitches that the yarn passes behind, that yarn, and the length.
-pub spec fn crossing_entry(strand: Strand, order: [Yarn], stitches: Count) -> [u8] {
+pub spec fn second_list_entry(strand: Strand, order: [Yarn], stitches: Count) -> [u8] {
   opaque
 
   "Row "

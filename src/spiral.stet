@@ -37,7 +37,7 @@ pub fn knitting_order(rows: [List<Yarn>], stitches: Count) -> List<Yarn> {
 
 // Returns the strands that are longer than `limit` and have stitches in more than one row, in the
 // order in which they're knitted.
-pub fn long_crossings(order: [Yarn], stitches: Count, limit: Size) -> List<Strand> {
+pub fn long_strands_across_rows(order: [Yarn], stitches: Count, limit: Size) -> List<Strand> {
   claim never panics
   claim terminates
 
@@ -107,7 +107,7 @@ pub proof fn hides_no_strand(
   claim if is_run(order, first, length) and length > limit {
     every at in first..first + length {
       is_in_long_run(rows[at / stitches], limit, at % stitches)
-        or any strand in long_crossings(order, stitches, limit) {
+        or any strand in long_strands_across_rows(order, stitches, limit) {
           strand.first <= at < strand.first + strand.length
         }
     }

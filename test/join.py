@@ -12,15 +12,15 @@ def read_chart(pattern, shift):
     arguments = f"{STITCHES} {ROWS} {pattern} --limit {LIMIT} --shift {shift}".split()
     text = subprocess.check_output([os.environ["PROGRAM"], *arguments], text=True)
     rows = {int(row): marks[::-1] for marks, row in re.findall(r"^([-.#@]+) (\d+)$", text, re.M)}
-    listed = [
+    first_list = [
         (int(row), yarn, int(first), int(last), int(length))
         for row, line in re.findall(r"^Row (\d+): (.*)$", text, re.M)
         for yarn, first, last, length in re.findall(r"(\w+) (\d+)-(\d+) \((\d+)", line)
     ]
-    return rows, listed, re.findall(r"^Row \d+ stitch .*$", text, re.M)
+    return rows, first_list, re.findall(r"^Row \d+ stitch .*$", text, re.M)
 
 
-def expected_strands(row, marks):
+def expected_first_list(row, marks):
     """Cuts the ring where its color changes, and checks the flags on each run."""
     colors = marks.replace("-", ".").replace("@", "#")
     cut = next((at for at in range(STITCHES) if colors[at] != colors[at - 1]), 0)
@@ -33,7 +33,7 @@ def expected_strands(row, marks):
             yield row, carried, stitches[0] + 1, stitches[-1] + 1, len(stitches)
 
 
-def expected_crossings(rows):
+def expected_second_list(rows):
     """Follows the yarn from each row into the one above."""
     colors = "".join(rows[row] for row in sorted(rows)).replace("-", ".").replace("@", "#")
     for run in re.finditer(r"\.+|#+", colors):
@@ -49,11 +49,11 @@ for pattern in ["spots", "mazes"]:
     charts = {shift: read_chart(pattern, shift) for shift in [0, 1, 67]}
     unshifted = charts[0][0]
     assert sorted(unshifted) == list(range(1, ROWS + 1))
-    for shift, (rows, listed, crossings) in charts.items():
+    for shift, (rows, first_list, second_list) in charts.items():
         assert rows == {row: marks[-shift:] + marks[:-shift] for row, marks in unshifted.items()}
-        assert sorted(listed) == sorted(
-            strand for row, marks in rows.items() for strand in expected_strands(row, marks)
+        assert sorted(first_list) == sorted(
+            strand for row, marks in rows.items() for strand in expected_first_list(row, marks)
         )
-        assert any(last < first for _, _, first, last, _ in listed), "no strand crosses the join"
-        assert crossings == list(expected_crossings(rows))
-        assert crossings, "no strand runs into the next row"
+        assert any(last < first for _, _, first, last, _ in first_list), "no strand crosses the join"
+        assert second_list == list(expected_second_list(rows))
+        assert second_list, "no strand runs into the next row"
