@@ -2,6 +2,7 @@
 import ./catches
 import ./chart { Chart }
 import ./dish { Count }
+import ./frame
 import ./pattern { Yarn }
 import ./printout
 import ./spiral
@@ -58,31 +59,20 @@ const key = """
   """
 
 pub fn Directions.working_chart(self) -> Text {
-  spec marks = chart.ruler(@stitches)
-  claim result
-    == key
-      + "{marks.0}\n{marks.1}\n"
-      + printout.working_lines_from(@rows, 0)
-      + "{marks.1}\n{marks.0}\n"
+  spec lines = @rows.map(row => printout.working_symbols(row))
+  claim result == printout.framed(key, frame.ruler(@stitches), lines)
 
-  (numbers, ticks) = chart.ruler(@stitches)
-  var text = "{key}{numbers}\n{ticks}\n"
-  spec head = text
-  for index, row in reverse @rows {
-    invariant text == head + printout.working_lines_from(@rows, index)
-
-    add_symbols(edit text, row)
-    text.add(" {index + 1}\n")
-  }
-
-  text.add("{ticks}\n{numbers}\n")
-  text
+  frame.draw(key, @stitches, @rows, row => symbols(row))
 }
 
-fn add_symbols(edit text: Text, row: [Stitch]) {
-  claim text == old text + printout.working_symbols(row)
+fn symbols(row: [Stitch]) -> Text {
+  claim result == printout.working_symbols(row)
 
-  for stitch in reverse row { text.push(symbol(stitch.yarn, stitch.is_catch)) }
+  var line = ""
+  line.reserve(row.size)
+  for stitch in reverse row { line.push(symbol(stitch.yarn, stitch.is_catch)) }
+
+  line
 }
 
 pub fn Directions.written_rows(self) -> Text {

@@ -1,3 +1,4 @@
+import ./first_chart
 import ./samples { Few, Length, Limit, chart_of, chart_of_runs }
 
 test "the working chart has row 1 at the bottom, stitch 1 on the right, and catches in color" {
@@ -73,7 +74,7 @@ test "the written rows knit the working chart, which has the first chart's color
   directions = Directions(knitted, limit, is_jogless: each(false, true))
   (working, written) = (read_chart(directions.working_chart()), directions.written_rows())
   expect working.replace("o", ".").replace("X", "#")
-    == read_chart(knitted.text(limit)).replace("-", ".").replace("@", "#")
+    == read_chart(first_chart.text(knitted, limit)).replace("-", ".").replace("@", "#")
 
   expect written.lines().size == rows
   for index, line in written.lines() {

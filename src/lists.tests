@@ -1,3 +1,4 @@
+import ./first_chart
 import ./samples { Few, Length, Limit, chart_of, chart_of_runs }
 
 test "each long strand is listed with the yarn that's carried, its stitches and its length" {
@@ -55,7 +56,7 @@ test "as the hat is really knitted, each stitch under a long strand is flagged o
 ) {
   knitted = chart_of_runs(stitches, rows, runs)
   var is_told = List<Bool>()
-  for line in reverse knitted.text(limit).lines() {
+  for line in reverse first_chart.text(knitted, limit).lines() {
     (symbols, _) = line.cut(' ')
     if symbols.bytes.all(c => ".-#@".has(c)) {
       for c in reverse symbols.bytes { is_told.push(c is '-' | '@') }

@@ -6,6 +6,7 @@ import ./bands { Job }
 import ./chart { Chart }
 import ./directions { Directions }
 import ./dish { Count, Hat }
+import ./first_chart
 import ./lists
 import ./pattern { Pattern }
 import ./plain
@@ -92,7 +93,7 @@ fn print_chart(options: Options, knitted: Chart) {
 
   io.with_stdout(add => {
     add("{heading(options)}\n")
-    add(knitted.text(options.limit))
+    add(first_chart.text(knitted, options.limit))
     add("\n")
     add(lists.text(knitted, options.limit))
   })
@@ -127,7 +128,11 @@ spec fn page(options: Options, knitted: Chart) -> [u8] {
 spec fn chart_text(options: Options, knitted: Chart) -> [u8] {
   opaque
 
-  heading(options) + "\n" + knitted.text(options.limit) + "\n" + lists.text(knitted, options.limit)
+  heading(options)
+    + "\n"
+    + first_chart.text(knitted, options.limit)
+    + "\n"
+    + lists.text(knitted, options.limit)
 }
 
 spec fn directions_text(worked: Directions, is_jogless: Bool) -> [u8] {

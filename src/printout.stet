@@ -4,17 +4,19 @@ import ./dish { Count, wrapped }
 import ./pattern { Yarn }
 import ./strands { Strand, is_in_long_run, long_strands }
 
-// The chart's lines, from the top row down to the one at index `lowest`.
-pub spec fn lines_from(rows: [List<Yarn>], limit: Int, lowest: Int) -> [u8] {
-  require lowest >= 0
-  decreases rows.size - lowest
+// Either chart. `lines` has each row's symbols, from the brim up.
+pub spec fn framed(key: [u8], ruler: (Text, Text), lines: [[u8]]) -> [u8] {
+  (numbers, ticks) = ruler
+  key + numbers + "\n" + ticks + "\n" + numbered_from(lines, 0) + ticks + "\n" + numbers + "\n"
+}
 
-  if lowest >= rows.size { return [] }
-  lines_from(rows, limit, lowest + 1)
-    + symbols(rows[lowest], limit)
-    + " "
-    + signed_decimal(lowest + 1)
-    + "\n"
+// The lines with their rows' numbers, from the top row down to the one at index `lowest`.
+pub spec fn numbered_from(lines: [[u8]], lowest: Int) -> [u8] {
+  require lowest >= 0
+  decreases lines.size - lowest
+
+  if lowest >= lines.size { return [] }
+  numbered_from(lines, lowest + 1) + lines[lowest] + " " + signed_decimal(lowest + 1) + "\n"
 }
 
 // A row as it's printed, with stitch 1 on the right.
@@ -174,19 +176,6 @@ pub spec fn warning(rows: [List<Yarn>]) -> [u8]? {
 
 spec fn has_both_colors(rows: [List<Yarn>]) -> Bool {
   (any row in rows { row.has(:main) }) and any row in rows { row.has(:contrast) }
-}
-
-// The working chart's lines, from the top row down to the one at index `lowest`.
-pub spec fn working_lines_from(rows: [List<Stitch>], lowest: Int) -> [u8] {
-  require lowest >= 0
-  decreases rows.size - lowest
-
-  if lowest >= rows.size { return [] }
-  working_lines_from(rows, lowest + 1)
-    + working_symbols(rows[lowest])
-    + " "
-    + signed_decimal(lowest + 1)
-    + "\n"
 }
 
 // A row of the working chart, with stitch 1 on the right.

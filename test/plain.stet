@@ -3,6 +3,7 @@
 import exec
 import /src/chart { Chart }
 import /src/dish { Hat }
+import /src/first_chart
 import /src/lists
 import /src/pattern { Pattern }
 import /src/plain
@@ -30,7 +31,7 @@ fn main() -> u8 {
     knitted = Chart(plain.grow(start, case.pattern, case.steps), case.pattern)
     line = "{hat.stitches} {hat.rows} {case.pattern.name} --limit 5 --seed {seed}"
       + " --steps {case.steps} --shift -11"
-    expected = "hatchart {line}\n\n{knitted.text(5)}\n{lists.text(knitted, 5)}"
+    expected = "hatchart {line}\n\n{first_chart.text(knitted, 5)}\n{lists.text(knitted, 5)}"
     for cores in core_counts {
       printed = exec.output(
         exec.any_program(program, line.words().map(word => "{word}")),
