@@ -12,13 +12,18 @@ pub data Stitch { yarn: Yarn, is_catch: Bool }
 // A written row's instruction to knit `count` stitches that are all alike.
 pub data Step { stitch: Stitch, count: Size }
 
-pub data Directions { stitches: Count, rows: List<List<Stitch>> }
-  where every row in rows { row.size == stitches }
+// Only `new` can make one, so `is_jogless` is always how its catches were placed.
+pub type Directions {
+  pub readonly stitches: Count,
+  pub readonly rows: List<List<Stitch>>,
+  pub readonly is_jogless: Bool,
+} where every row in rows { row.size == stitches }
 
-pub fn Directions.new(knitted: Chart, limit: Size, is_jogless: Bool = false) -> Directions {
+pub fn Directions.new(knitted: Chart, limit: Size, is_jogless: Bool) -> Directions {
   spec order = spiral.knitting_order(knitted.rows, knitted.stitches)
   spec placed = catches.place(order, knitted.stitches, limit, is_jogless)
   claim result.stitches == knitted.stitches, result.rows.size == knitted.rows.size
+  claim result.is_jogless == is_jogless
 
   // Each stitch keeps its color, and is a catch just if one was placed there.
   claim every index, row in result.rows {
@@ -34,7 +39,7 @@ pub fn Directions.new(knitted: Chart, limit: Size, is_jogless: Bool = false) -> 
     with_catches(knitted.rows[index], caught.chunk(index, stitches))
   })
 
-  Directions { stitches, rows }
+  Directions { stitches, rows, is_jogless }
 }
 
 fn with_catches(row: [Yarn], caught: [Bool]) -> List<Stitch> {
@@ -167,9 +172,11 @@ fn stacked_on(below: [Stitch], row: [Stitch]) -> Int {
   count
 }
 
-// A line that names the rows whose stitch 1 is a catch, or nothing if there are none.
+// For a jogless hat, a line that names the rows whose stitch 1 is still a catch, if there are any.
 pub fn Directions.first_stitch_notice(self) -> Text {
-  claim result == printout.first_stitch_notice(@rows)
+  claim result == printout.first_stitch_notice(@rows, @is_jogless)
+
+  if not @is_jogless { return "" }
 
   var numbers = List<Text>()
   for index, row in @rows {

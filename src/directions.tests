@@ -1,8 +1,12 @@
 import ./first_chart
 import ./samples { Few, Length, Limit, chart_of, chart_of_runs }
 
+fn usual_directions(knitted: Chart, limit: Size) -> Directions {
+  Directions(knitted, limit, is_jogless: false)
+}
+
 test "the working chart has row 1 at the bottom, stitch 1 on the right, and catches in color" {
-  directions = Directions(chart_of(["#..#..#.....", "##..#..#..##", "##..##..##.."]), 3)
+  directions = usual_directions(chart_of(["#..#..#.....", "##..#..#..##", "##..##..##.."]), 3)
   expect directions.working_chart() == """
     Working chart. At a catch, knit the stitch and catch the other yarn behind it.
       . main color (MC)       o main color, with a catch
@@ -20,7 +24,7 @@ test "the working chart has row 1 at the bottom, stitch 1 on the right, and catc
 }
 
 test "a step stops at a change of color, at a catch and at the row's end" {
-  expect Directions(chart_of(["##.....#", "##..##.."]), 3).written_rows() == """
+  expect usual_directions(chart_of(["##.....#", "##..##.."]), 3).written_rows() == """
     Row 1: k2 CC, k2 MC, k1 MC (catch), k2 MC, k1 CC
     Row 2: k2 CC, k2 MC, k2 CC, k2 MC
 
@@ -28,13 +32,13 @@ test "a step stops at a change of color, at a catch and at the row's end" {
 }
 
 test "each catch is a step of its own, even beside another" {
-  expect Directions(chart_of(["##."]), 0).written_rows()
+  expect usual_directions(chart_of(["##."]), 0).written_rows()
     == "Row 1: k1 CC (catch), k1 CC (catch), k1 MC (catch)\n"
 }
 
 test "written rows have no commas in their numbers" {
-  expect Directions(chart_of([".".repeat(1200)]), 1200).written_rows() == "Row 1: k1200 MC\n"
-  tall = Directions(chart_of(List.filled(1200, "#"[..])), 1200)
+  expect usual_directions(chart_of([".".repeat(1200)]), 1200).written_rows() == "Row 1: k1200 MC\n"
+  tall = usual_directions(chart_of(List.filled(1200, "#"[..])), 1200)
   expect tall.written_rows().ends_with("\nRow 1200: k1 CC\n")
 }
 
@@ -86,20 +90,26 @@ test "the written rows knit the working chart, which has the first chart's color
 test "the totals have commas, and only mention stacked catches if there are any" {
   row = ".".repeat(1100) + "#".repeat(600)
   knitted = chart_of([row, row])
-  expect Directions(knitted, 1100).totals() == "Stitches: 2,200 MC, 1,200 CC. Catches: 0.\n"
-  expect Directions(knitted, 1099).totals() == "Stitches: 2,200 MC, 1,200 CC. Catches: 2.\n"
-  expect Directions(knitted, 0).totals()
+  expect usual_directions(knitted, 1100).totals() == "Stitches: 2,200 MC, 1,200 CC. Catches: 0.\n"
+  expect usual_directions(knitted, 1099).totals() == "Stitches: 2,200 MC, 1,200 CC. Catches: 2.\n"
+  expect usual_directions(knitted, 0).totals()
     == "Stitches: 2,200 MC, 1,200 CC. Catches: 3,400. Stacked: 1,700.\n"
 }
 
 test "the notice names any number of rows, with no commas within their numbers" {
-  expect Directions(chart_of(["..", ".."]), 4).first_stitch_notice() == ""
-  expect Directions(chart_of(List.filled(2400, "#"[..])), 2399).first_stitch_notice()
+  expect Directions(chart_of(["..", ".."]), 4, is_jogless: true).first_stitch_notice() == ""
+  expect Directions(chart_of(List.filled(2400, "#"[..])), 2399, is_jogless: true)
+      .first_stitch_notice()
     == "Still a catch on stitch 1: row 1200.\n"
 
-  tall = Directions(chart_of(List.filled(1200, "#."[..])), 0).first_stitch_notice()
+  tall =
+    Directions(chart_of(List.filled(1200, "#."[..])), 0, is_jogless: true).first_stitch_notice()
   expect tall.starts_with("Still a catch on stitch 1: rows 1, 2, 3, ") and tall.count(",") == 1199
   expect tall.ends_with(", 999, 1000, " + List.filled_by(200, i => "{1001 + i}").join(", ") + ".\n")
+}
+
+test "only a jogless hat gets the notice" {
+  expect usual_directions(chart_of(["#."]), 0).first_stitch_notice() == ""
 }
 
 test "the totals count what the working chart shows" (

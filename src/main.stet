@@ -84,7 +84,7 @@ fn print_page(options: Options, knitted: Chart) {
 
   print_chart(options, knitted)
   if options.directions {
-    print_directions(Directions(knitted, options.limit, options.jogless), options.jogless)
+    print_directions(Directions(knitted, options.limit, options.jogless))
   }
 }
 
@@ -99,14 +99,14 @@ fn print_chart(options: Options, knitted: Chart) {
   })
 }
 
-fn print_directions(worked: Directions, is_jogless: Bool) {
-  claim if succeeds { io.printed() == directions_text(worked, is_jogless) }
+fn print_directions(worked: Directions) {
+  claim if succeeds { io.printed() == directions_text(worked) }
 
   io.with_stdout(add => {
     add("\n{worked.working_chart()}\n")
     add(worked.written_rows())
     add("\n{worked.totals()}")
-    if is_jogless { add(worked.first_stitch_notice()) }
+    add(worked.first_stitch_notice())
   })
 }
 
@@ -119,7 +119,7 @@ fn plain_chart(options: Options) -> Chart {
 spec fn page(options: Options, knitted: Chart) -> [u8] {
   chart_text(options, knitted)
     + if options.directions {
-      directions_text(Directions(knitted, options.limit, options.jogless), options.jogless)
+      directions_text(Directions(knitted, options.limit, options.jogless))
     } else {
       []
     }
@@ -135,7 +135,7 @@ spec fn chart_text(options: Options, knitted: Chart) -> [u8] {
     + lists.text(knitted, options.limit)
 }
 
-spec fn directions_text(worked: Directions, is_jogless: Bool) -> [u8] {
+spec fn directions_text(worked: Directions) -> [u8] {
   opaque
 
   "\n"
@@ -144,7 +144,7 @@ spec fn directions_text(worked: Directions, is_jogless: Bool) -> [u8] {
     + worked.written_rows()
     + "\n"
     + worked.totals()
-    + if is_jogless { worked.first_stitch_notice() } else { "" }
+    + worked.first_stitch_notice()
 }
 
 // The command that grows this chart again.

@@ -240,9 +240,9 @@ pub spec fn stacked_on(below: [Stitch], row: [Stitch], end: Int) -> Int {
   range_list(0, end).count(at => row.get(at)?.is_catch == true and below.get(at)?.is_catch == true)
 }
 
-pub spec fn first_stitch_notice(rows: [List<Stitch>]) -> [u8] {
+pub spec fn first_stitch_notice(rows: [List<Stitch>], is_jogless: Bool) -> [u8] {
   numbers = rows_that_begin_with_a_catch(rows, rows.size)
-  if numbers.is_empty() { return [] }
+  if not is_jogless or numbers.is_empty() { return [] }
   "Still a catch on stitch 1: row"
     + (if numbers.size > 1 { "s " } else { " " })
     + numbers.join(", ")
