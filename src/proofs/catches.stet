@@ -1,4 +1,5 @@
-// Compares a hat's catches with --jogless and without it, by looking at where they first differ.
+// The lemmas behind `keeps_earlier_catches`, which promise nothing of their own. They compare a
+// hat's catches with --jogless and without it, by looking at where they first differ.
 part of catches
 
 // The two agree on their first `end` stitches, unless the usual hat has a catch on a stitch 1 among
