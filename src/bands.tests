@@ -4,7 +4,7 @@ import ./dish { Cell }
 import ./samples { flickering_dish, noisy_dish }
 
 type Stitches = Int where 1 <= it <= 70
-type Few = Int where 1 <= it <= 4
+type OneToFour = Int where 1 <= it <= 4
 type Steps = Int where 0 <= it <= 20
 
 fn fewest_rows(cut: Plan) -> Count {
@@ -33,10 +33,10 @@ fn any_turns(count: Size) -> List<Int> { List.filled_by(count, _ => Sim.below(60
 
 test "bands grow what one core does, in any order and wherever they give up" (
   stitches: Stitches,
-  spare_rows: Few,
-  more_bands: Few,
-  margin: Few,
-  lap: Few,
+  spare_rows: OneToFour,
+  more_bands: OneToFour,
+  margin: OneToFour,
+  lap: OneToFour,
   steps: Steps,
   turns: u8,
   pattern: Pattern,
@@ -49,9 +49,9 @@ test "bands grow what one core does, in any order and wherever they give up" (
 }
 
 test "bands grow what the plain version does, with every real margin and a real lap" (
-  stitches: Few,
-  spare_rows: Few,
-  more_bands: Few,
+  stitches: OneToFour,
+  spare_rows: OneToFour,
+  more_bands: OneToFour,
   steps: Steps,
   turns: u8,
   pattern: Pattern,
@@ -101,7 +101,7 @@ test "bands skip real laps, with every real margin" {
   expect grow_in_turns(start, (steps_in_lap << 40) + 7, job, turns) == (settled, 0)
 }
 
-test "bands agree on when to stop, even if some are laps ahead" (margin: Few, steps: Steps) {
+test "bands agree on when to stop, even if some are laps ahead" (margin: OneToFour, steps: Steps) {
   job = Job { pattern: :spots, plan: Plan { bands: 5, margin }, lap: 2 }
   hat = Hat { stitches: 1, rows: fewest_rows(job.plan) }
   bare = Dish { hat, cells: List.filled(hat.rows, Cell { food: 65_535, dye: 0 }) }

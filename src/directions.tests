@@ -1,5 +1,7 @@
 import ./first_chart
-import ./samples { Few, Length, Limit, chart_of, chart_of_runs }
+import ./samples {
+  Few, Length, Limit, chart_of, chart_of_runs, colors_of, first_chart_rows, working_chart_rows,
+}
 
 fn usual_directions(knitted: Chart, limit: Size) -> Directions {
   Directions(knitted, limit, is_jogless: false)
@@ -42,17 +44,9 @@ test "written rows have no commas in their numbers" {
   expect tall.written_rows().ends_with("\nRow 1200: k1 CC\n")
 }
 
-// Returns the symbols of either printed chart, in knitting order.
-fn read_chart(text: Str) -> Text {
-  var symbols = ""
-  for line in reverse text.lines() {
-    (row, _) = line.cut(' ')
-    if row.bytes.all(c => ".-o#@X".has(c)) {
-      for c in reverse row.bytes { symbols.push(c) }
-    }
-  }
-
-  symbols
+// Returns the working chart's symbols in knitting order.
+fn working_symbols(directions: Directions) -> Text {
+  working_chart_rows(directions.working_chart()).join("")
 }
 
 // Follows one written row, and returns what's knitted in the working chart's symbols.
@@ -76,9 +70,9 @@ test "the written rows knit the working chart, which has the first chart's color
 ) {
   knitted = chart_of_runs(stitches, rows, runs)
   directions = Directions(knitted, limit, is_jogless: each(false, true))
-  (working, written) = (read_chart(directions.working_chart()), directions.written_rows())
-  expect working.replace("o", ".").replace("X", "#")
-    == read_chart(first_chart.text(knitted, limit)).replace("-", ".").replace("@", "#")
+  (working, written) = (working_symbols(directions), directions.written_rows())
+  expect colors_of(working)
+    == colors_of(first_chart_rows(first_chart.text(knitted, limit)).join(""))
 
   expect written.lines().size == rows
   for index, line in written.lines() {
@@ -119,7 +113,7 @@ test "the totals count what the working chart shows" (
 ) {
   directions =
     Directions(chart_of_runs(stitches, rows, runs), each(0..4), is_jogless: each(false, true))
-  working = read_chart(directions.working_chart())
+  working = working_symbols(directions)
   var stacked = 0
   for at in stitches..working.size {
     if "oX".has(working[at]) and "oX".has(working[at - stitches]) { stacked += 1 }
@@ -138,7 +132,7 @@ test "as the hat is really knitted, each long strand is caught in time, and no s
   limit: Limit,
 ) {
   directions = Directions(chart_of_runs(stitches, rows, runs), limit, is_jogless: each(false, true))
-  working = read_chart(directions.working_chart())
+  working = working_symbols(directions)
   for uncaught in [".", "#"] { expect not working.contains(uncaught.repeat(limit + 1)) }
 
   for run in working.bytes.chunks_by(c => c is '.' | 'o') {

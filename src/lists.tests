@@ -1,5 +1,5 @@
 import ./first_chart
-import ./samples { Few, Length, Limit, chart_of, chart_of_runs }
+import ./samples { Few, Length, Limit, chart_of, chart_of_runs, first_chart_rows }
 
 test "each long strand is listed with the yarn that's carried, its stitches and its length" {
   knitted = chart_of(["####.....#.#", "##..##..##..", "............", "....#.#.####"])
@@ -55,14 +55,8 @@ test "as the hat is really knitted, each stitch under a long strand is flagged o
   limit: Limit,
 ) {
   knitted = chart_of_runs(stitches, rows, runs)
-  var is_told = List<Bool>()
-  for line in reverse first_chart.text(knitted, limit).lines() {
-    (symbols, _) = line.cut(' ')
-    if symbols.bytes.all(c => ".-#@".has(c)) {
-      for c in reverse symbols.bytes { is_told.push(c is '-' | '@') }
-    }
-  }
-
+  symbols = first_chart_rows(first_chart.text(knitted, limit)).join("")
+  var is_told = symbols.bytes.map(symbol => symbol is '-' | '@')
   for line in second_list_lines(knitted, limit) {
     numbers = line.words().filter_map(word => word.trim_suffix(":").to_int())
     [row, stitch, last_row, last_stitch] = numbers else panic("a line has two places")

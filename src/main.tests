@@ -1,23 +1,17 @@
 // These tests run the real main on a simulated machine.
 import server/scenarios { CommandResult, run_command }
-import ./samples { Few, Limit }
+import ./samples { Few, Limit, colors_of, first_chart_rows }
 
 type Stitches = Int where 1 <= it <= 40
 type Rows = Int where 1 <= it <= 12
 
 fn with_tool(scene: fn()) { scenarios.run(main, autostart: false, scene) }
 
-// Returns the symbols of each row that the command prints, from the top down.
-fn printed_rows(arguments: Str) -> List<Text> {
+// Returns what a command prints, which has to succeed.
+fn printed(arguments: Str) -> Text {
   ran = run_command(arguments)
   expect ran.exit_code == 0
-  var rows = List<Text>()
-  for line in ran.stdout.lines() {
-    (symbols, _) = line.cut(' ')
-    if symbols.size > 0 and symbols.bytes.all(c => ".-#@".has(c)) { rows.push(symbols) }
-  }
-
-  rows
+  ran.stdout
 }
 
 test "the chart has the size asked for, and --shift turns it, flags and all" (
@@ -29,11 +23,11 @@ test "the chart has the size asked for, and --shift turns it, flags and all" (
 ) with scenarios {
   with_tool(() => {
     arguments = "{stitches} {rows} {pattern.name} --seed {seed} --steps 10 --limit 4"
-    unshifted = printed_rows(arguments)
+    unshifted = first_chart_rows(printed(arguments))
     expect unshifted.size == rows and unshifted.all(row => row.size == stitches)
 
-    cut = shift.floor_mod(stitches)
-    expect printed_rows("{arguments} --shift {shift}")
+    cut = stitches - shift.floor_mod(stitches)
+    expect first_chart_rows(printed("{arguments} --shift {shift}"))
       == unshifted.map(row => "{row[cut..]}{row[..cut]}")
   })
 }
@@ -104,7 +98,7 @@ test "a chart gets one warning if it's one color or plain stripes, and otherwise
   (steps, extra) = (each(0, 30), each("", " --directions --jogless"))
   with_tool(() => {
     arguments = "{stitches} {rows} {pattern.name} --seed {seed} --steps {steps} --limit {limit}"
-    colors = printed_rows(arguments).map(row => row.replace("-", ".").replace("@", "#"))
+    colors = first_chart_rows(printed(arguments)).map(row => colors_of(row))
     changes_along = colors.any(row => row.contains(".#") or row.contains("#."))
     changes_up = Set.of(colors).size > 1
     expect run_command(arguments + extra).stderr == match (changes_along, changes_up) {
@@ -149,9 +143,7 @@ test "a strand that's only too long as it runs into the next row is listed" with
 
 // Returns what the command prints below the chart.
 fn printed_lists(arguments: Str) -> Text {
-  ran = run_command(arguments)
-  expect ran.exit_code == 0
-  ran.stdout.split_text("\n\n").list()[3..].join("\n\n")
+  printed(arguments).split_text("\n\n").list()[3..].join("\n\n")
 }
 
 test "a higher limit or a shift can take the second list away" with scenarios {
@@ -275,10 +267,9 @@ test "--help explains --directions, which takes no value" with scenarios {
 
 // Returns what the command prints from the working chart's key on.
 fn printed_directions(arguments: Str) -> Text {
-  ran = run_command("{arguments} --directions")
-  expect ran.exit_code == 0
-  start = ran.stdout.find_bytes("Working chart.") else panic("no directions")
-  ran.stdout[start..]
+  output = printed("{arguments} --directions")
+  start = output.find_bytes("Working chart.") else panic("no directions")
+  output[start..]
 }
 
 test "a strand that's only too long as it runs into the next row is caught" with scenarios {

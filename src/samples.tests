@@ -1,4 +1,4 @@
-// Starting patterns and charts that several modules' tests use.
+// Starting patterns, charts and ways to read them back, which several modules' tests use.
 import random
 import ./chart { Chart }
 import ./dish { Cell, Dish, Hat }
@@ -17,12 +17,13 @@ pub fn noisy_dish(hat: Hat, seed: u64) -> Dish {
 // Grown as mazes, from step 208 on this one swaps between two sets of levels.
 pub fn flickering_dish() -> Dish { dish.seeded(Hat { stitches: 9, rows: 4 }, 10) }
 
+pub fn row_of(symbols: Str) -> List<Yarn> {
+  symbols.bytes.map(symbol => if symbol == '#' { Yarn.contrast } else { Yarn.main })
+}
+
 // Takes the rows from the brim up, each from stitch 1 on.
 pub fn chart_of(rows: [Str]) -> Chart {
-  Chart {
-    stitches: rows[0].size,
-    rows: rows.map(row => row.bytes.map(c => if c == '#' { Yarn.contrast } else { Yarn.main })),
-  }
+  Chart { stitches: rows[0].size, rows: rows.map(row => row_of(row)) }
 }
 
 pub type Few = Int where 1 <= it <= 6
@@ -40,4 +41,28 @@ pub fn chart_of_runs(stitches: Few, rows: Few, runs: [Length]) -> Chart {
 
   colors.add(yarn.repeat(stitches * rows))
   chart_of(List.filled_by(rows, row => colors[row * stitches..(row + 1) * stitches]))
+}
+
+// These two return a printed chart's rows from the brim up, each from stitch 1 on.
+pub fn first_chart_rows(printed: Str) -> List<Text> { rows_drawn_with(".-#@", printed) }
+
+pub fn working_chart_rows(printed: Str) -> List<Text> { rows_drawn_with(".o#X", printed) }
+
+fn rows_drawn_with(symbols: Str, printed: Str) -> List<Text> {
+  var rows = List<Text>()
+  for line in reverse printed.lines() {
+    (drawn, _) = line.cut(' ')
+    if drawn.is_empty() or not drawn.bytes.all(c => symbols.has(c)) { continue }
+
+    var row = ""
+    for c in reverse drawn.bytes { row.push(c) }
+    rows.push(row)
+  }
+
+  rows
+}
+
+// Leaves out the flags and catches.
+pub fn colors_of(symbols: Str) -> Text {
+  symbols.replace("-", ".").replace("o", ".").replace("@", "#").replace("X", "#")
 }

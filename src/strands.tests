@@ -1,9 +1,7 @@
-fn knit(symbols: Str) -> List<Yarn> {
-  symbols.bytes.map(symbol => if symbol == '#' { Yarn.contrast } else { Yarn.main })
-}
+import ./samples { row_of }
 
 fn spans(symbols: Str, limit: Size) -> List<(Int, Int)> {
-  long_strands(knit(symbols), limit).map(strand => (Int(strand.first), Int(strand.length)))
+  long_strands(row_of(symbols), limit).map(strand => (Int(strand.first), Int(strand.length)))
 }
 
 test "a strand at the limit is fine, and a longer one isn't" {
@@ -28,14 +26,15 @@ test "a row of one color is one strand" {
 }
 
 test "flags go on across the join" {
-  expect flags(knit("..#.#.."), 3) == [true, true, false, false, false, true, true]
+  expect flags(row_of("..#.#.."), 3) == [true, true, false, false, false, true, true]
 }
 
-type Limit = Int where 0 <= it <= 6
+// Generated rows seldom have runs that are longer than this.
+type LowLimit = Int where 0 <= it <= 6
 
 test "a stitch is flagged just if counting both ways from it passes the limit" (
   row: List<Yarn>,
-  limit: Limit,
+  limit: LowLimit,
 ) {
   flagged = flags(row, limit)
   for stitch, yarn in row {
