@@ -1,4 +1,6 @@
+import server/scenarios
 import ./first_chart
+import ./main { printed, with_tool }
 import ./samples {
   Few, Length, Limit, chart_of, chart_of_runs, colors_of, first_chart_rows, working_chart_rows,
 }
@@ -138,4 +140,142 @@ test "as the hat is really knitted, each long strand is caught in time, and no s
   for run in working.bytes.chunks_by(c => c is '.' | 'o') {
     if run.size <= limit { expect run.all(c => c is '.' | '#') }
   }
+}
+
+// The rest run the whole command.
+
+// Returns what the command prints from the working chart's key on.
+fn printed_directions(arguments: Str) -> Text {
+  output = printed("{arguments} --directions")
+  start = output.find_bytes("Working chart.") else panic("no directions")
+  output[start..]
+}
+
+test "a strand that's only too long as it runs into the next row is caught" with scenarios {
+  with_tool(() => {
+    expect printed_directions("24 8 mazes --seed 39") == """
+      Working chart. At a catch, knit the stitch and catch the other yarn behind it.
+        . main color (MC)       o main color, with a catch
+        # contrast color (CC)   X contrast color, with a catch
+
+          20        10       1
+          |         |        |
+      #.......#####.......#### 8
+      ##......######......#### 7
+      ###.....#######......### 6
+      ####.....#######.....### 5
+      #X###.....#######.....## 4
+      #####......#######.....# 3
+      ######......######...... 2
+      .#####.......#####...... 1
+          |         |        |
+          20        10       1
+
+      Row 1: k6 MC, k5 CC, k7 MC, k5 CC, k1 MC
+      Row 2: k6 MC, k6 CC, k6 MC, k6 CC
+      Row 3: k1 CC, k5 MC, k7 CC, k6 MC, k5 CC
+      Row 4: k2 CC, k5 MC, k7 CC, k5 MC, k3 CC, k1 CC (catch), k1 CC
+      Row 5: k3 CC, k5 MC, k7 CC, k5 MC, k4 CC
+      Row 6: k3 CC, k6 MC, k7 CC, k5 MC, k3 CC
+      Row 7: k4 CC, k6 MC, k6 CC, k6 MC, k2 CC
+      Row 8: k4 CC, k7 MC, k5 CC, k7 MC, k1 CC
+
+      Stitches: 94 MC, 98 CC. Catches: 1.
+
+      """
+  })
+}
+
+test "a chart of one color is caught from its first stitch to its last" with scenarios {
+  with_tool(() => {
+    expect printed_directions("5 3 spots --limit 4") == """
+      Working chart. At a catch, knit the stitch and catch the other yarn behind it.
+        . main color (MC)       o main color, with a catch
+        # contrast color (CC)   X contrast color, with a catch
+
+          1
+          |
+      ...o. 3
+      ..o.. 2
+      .o... 1
+          |
+          1
+
+      Row 1: k3 MC, k1 MC (catch), k1 MC
+      Row 2: k2 MC, k1 MC (catch), k2 MC
+      Row 3: k1 MC, k1 MC (catch), k3 MC
+
+      Stitches: 15 MC, 0 CC. Catches: 3.
+
+      """
+  })
+}
+
+test "with a limit of 0, every stitch is a catch" with scenarios {
+  with_tool(() => {
+    expect printed_directions("3 2 spots --limit 0") == """
+      Working chart. At a catch, knit the stitch and catch the other yarn behind it.
+        . main color (MC)       o main color, with a catch
+        # contrast color (CC)   X contrast color, with a catch
+
+        1
+        |
+      ooo 2
+      ooo 1
+        |
+        1
+
+      Row 1: k1 MC (catch), k1 MC (catch), k1 MC (catch)
+      Row 2: k1 MC (catch), k1 MC (catch), k1 MC (catch)
+
+      Stitches: 6 MC, 0 CC. Catches: 6. Stacked: 3.
+
+      """
+  })
+}
+
+test "--jogless moves a catch to stitch 2 in the working chart and the written row" with scenarios {
+  with_tool(() => {
+    usual = printed_directions("24 8 mazes --seed 39 --shift 2")
+    expect usual.contains("\nRow 5: k1 CC (catch), k4 CC, k5 MC, k7 CC, k5 MC, k2 CC\n")
+    expect printed_directions("24 8 mazes --seed 39 --shift 2 --jogless")
+      == usual
+        .replace("####X 5", "###X# 5")
+        .replace("Row 5: k1 CC (catch), k4 CC,", "Row 5: k1 CC, k1 CC (catch), k3 CC,")
+  })
+}
+
+test "--jogless leaves a catch on a row's last stitch, or on a hat of one stitch" with scenarios {
+  (arguments, notice) = each(
+    ("24 8 mazes --seed 39 --shift 1", ""),
+    ("1 9 spots", "Still a catch on stitch 1: row 5.\n"),
+  )
+  with_tool(() => {
+    expect printed_directions("{arguments} --jogless") == printed_directions(arguments) + notice
+  })
+}
+
+test "--jogless moves a catch back if the yarn can't be carried to stitch 2" with scenarios {
+  with_tool(() => {
+    expect printed_directions("32 10 spots --seed 13").contains("""
+      .....o.....o....o......o.......o 10
+      .......o.......o......o......o.. 9
+      """)
+    expect printed_directions("32 10 spots --seed 13 --jogless").contains("""
+      ......o......o......o.....o..... 10
+      o......o.......o......o......o.. 9
+      """)
+  })
+}
+
+test "--jogless names the rows that still begin with a catch, after the totals" with scenarios {
+  (arguments, ending) = each(
+    ("24 8 spots --seed 45 --limit 2", "Catches: 54.\nStill a catch on stitch 1: row 7.\n"),
+    ("32 10 mazes --seed 32 --limit 2", " 118.\nStill a catch on stitch 1: rows 3, 5, 7, 9.\n"),
+    ("3 2 spots --limit 0", "Stacked: 3.\nStill a catch on stitch 1: rows 1, 2.\n"),
+  )
+  with_tool(() => {
+    expect printed_directions("{arguments} --jogless").ends_with(ending)
+    expect not printed_directions(arguments).contains("Still a catch")
+  })
 }

@@ -1,5 +1,6 @@
 #!/bin/sh
-# Checks what the built program says on standard error, for whole hats.
+# src/warnings.tests checks which charts get a warning, on a simulated machine. This checks that the
+# built program gives it on a real standard error, for the rare seeds that stripe a whole hat.
 set -eu
 
 expect_warning() {
