@@ -1,8 +1,8 @@
 #!/usr/bin/env python3
 """Works out whole hats' directions from their first charts, as a knitter would by hand."""
-import os
 import re
-import subprocess
+
+from hatchart import colors_of, output_of, read_chart
 
 NAMES = {".": "MC", "o": "MC (catch)", "#": "CC", "X": "CC (catch)"}
 
@@ -33,13 +33,11 @@ def place_catches(colors, stitches, limit, is_jogless):
 
 
 def check(stitches, rows, limit, options):
-    arguments = f"{stitches} {rows} {options} --limit {limit} --directions".split()
-    text = subprocess.check_output([os.environ["PROGRAM"], *arguments], text=True)
-    _, _, first_chart, *_, working_chart, written_rows, totals = text.split("\n\n")
+    arguments = f"{stitches} {rows} {options} --limit {limit} --directions"
+    _, _, first_chart, *_, working_chart, written_rows, totals = output_of(arguments).split("\n\n")
+    colors = colors_of("".join(read_chart(first_chart, stitches, rows)))
     lines = first_chart.split("\n")
-    colors = "".join(line[:stitches] for line in lines[2:-2])[::-1]
-    colors = colors.replace("-", ".").replace("@", "#")
-    assert len(colors) == stitches * rows
+    assert len(lines) == 2 + rows + 2
 
     catches, stacked = place_catches(colors, stitches, limit, "--jogless" in arguments)
     symbols = "".join("oX"[c == "#"] if at in catches else c for at, c in enumerate(colors))

@@ -1,17 +1,16 @@
 #!/usr/bin/env python3
 """Reads a typical hat's printed chart as a knitter would, with the join in several places."""
-import os
 import re
-import subprocess
+
+from hatchart import colors_of, output_of, read_chart
 
 STITCHES, ROWS, LIMIT = 120, 60, 5
 
 
-def read_chart(pattern, shift):
-    """Returns each row's symbols from stitch 1 on, and the strands in each list."""
-    arguments = f"{STITCHES} {ROWS} {pattern} --limit {LIMIT} --shift {shift}".split()
-    text = subprocess.check_output([os.environ["PROGRAM"], *arguments], text=True)
-    rows = {int(row): marks[::-1] for marks, row in re.findall(r"^([-.#@]+) (\d+)$", text, re.M)}
+def read_page(pattern, shift):
+    """Returns the chart's rows, and the strands in each list."""
+    text = output_of(f"{STITCHES} {ROWS} {pattern} --limit {LIMIT} --shift {shift}")
+    rows = read_chart(text, STITCHES, ROWS)
     first_list = [
         (int(row), yarn, int(first), int(last), int(length))
         for row, line in re.findall(r"^Row (\d+): (.*)$", text, re.M)
@@ -22,7 +21,7 @@ def read_chart(pattern, shift):
 
 def expected_first_list(row, marks):
     """Cuts the ring where its color changes, and checks the flags on each run."""
-    colors = marks.replace("-", ".").replace("@", "#")
+    colors = colors_of(marks)
     cut = next((at for at in range(STITCHES) if colors[at] != colors[at - 1]), 0)
     for run in re.finditer(r"\.+|#+", colors[cut:] + colors[:cut]):
         stitches = [(cut + at) % STITCHES for at in range(*run.span())]
@@ -35,7 +34,7 @@ def expected_first_list(row, marks):
 
 def expected_second_list(rows):
     """Follows the yarn from each row into the one above."""
-    colors = "".join(rows[row] for row in sorted(rows)).replace("-", ".").replace("@", "#")
+    colors = colors_of("".join(rows))
     for run in re.finditer(r"\.+|#+", colors):
         row, first = divmod(run.start(), STITCHES)
         last_row, last = divmod(run.end() - 1, STITCHES)
@@ -46,14 +45,15 @@ def expected_second_list(rows):
 
 
 for pattern in ["spots", "mazes"]:
-    charts = {shift: read_chart(pattern, shift) for shift in [0, 1, 67]}
+    charts = {shift: read_page(pattern, shift) for shift in [0, 1, 67]}
     unshifted = charts[0][0]
-    assert sorted(unshifted) == list(range(1, ROWS + 1))
     for shift, (rows, first_list, second_list) in charts.items():
-        assert rows == {row: marks[-shift:] + marks[:-shift] for row, marks in unshifted.items()}
+        assert rows == [marks[-shift:] + marks[:-shift] for marks in unshifted]
         assert sorted(first_list) == sorted(
-            strand for row, marks in rows.items() for strand in expected_first_list(row, marks)
+            strand
+            for row, marks in enumerate(rows, 1)
+            for strand in expected_first_list(row, marks)
         )
-        assert any(last < first for _, _, first, last, _ in first_list), "no strand crosses the join"
+        assert any(last < first for _, _, first, last, _ in first_list), "none crosses the join"
         assert second_list == list(expected_second_list(rows))
         assert second_list, "no strand runs into the next row"

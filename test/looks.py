@@ -1,15 +1,14 @@
 #!/usr/bin/env python3
 """Grows full-size charts with the built program, and checks that they look like their pattern."""
-import os
 import random
-import re
-import subprocess
+
+from hatchart import colors_of, output_of, read_chart
 
 
 def contrast_stitches(stitches, rows, pattern, seed):
-    command = [os.environ["PROGRAM"], str(stitches), str(rows), pattern, "--seed", str(seed)]
-    lines = re.findall(r"^([-.#@]+) \d+$", subprocess.check_output(command, text=True), re.M)
-    return {(x, y) for y, line in enumerate(lines) for x, mark in enumerate(line) if mark in "#@"}
+    chart = read_chart(output_of(f"{stitches} {rows} {pattern} --seed {seed}"), stitches, rows)
+    colors = [colors_of(row) for row in chart]
+    return {(x, y) for y, row in enumerate(colors) for x, color in enumerate(row) if color == "#"}
 
 
 def shape_sizes(contrast, stitches):
