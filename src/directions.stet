@@ -9,8 +9,8 @@ import ./spiral
 
 pub data Stitch { yarn: Yarn, is_catch: Bool }
 
-// A written row's instruction to knit `count` stitches that are all alike.
-pub data Step { stitch: Stitch, count: Size }
+// A part of a written row, which says to knit `count` stitches that are all alike.
+pub data Instruction { stitch: Stitch, count: Size }
 
 // Only `new` can make one, so `is_jogless` is always how its catches were placed.
 pub type Directions {
@@ -85,58 +85,58 @@ pub fn Directions.written_rows(self) -> Text {
 
   var text = ""
   for index, row in @rows {
-    entries = steps(row).map(step => describe(step))
+    entries = instructions(row).map(instruction => describe(instruction))
     text.add("Row {index + 1}: {entries.join(", ")}\n")
   }
 
   text
 }
 
-// Each catch is a step of its own, and every other step is as long as it can be.
-pub fn steps(row: [Stitch]) -> List<Step> {
+// Each catch is an instruction of its own, and every other instruction is as long as it can be.
+pub fn instructions(row: [Stitch]) -> List<Instruction> {
   claim never panics
   claim terminates
   claim knitted_from(result) == row
   claim result.first()?.stitch == row.first()
-  claim every step in result {
-    if step.stitch.is_catch { step.count == 1 } else { step.count >= 1 }
+  claim every instruction in result {
+    if instruction.stitch.is_catch { instruction.count == 1 } else { instruction.count >= 1 }
   }
 
   claim every i in 1..result.size {
     result[i].stitch.is_catch or result[i].stitch != result[i - 1].stitch
   }
 
-  var found = List<Step>(), first: Size = 0
+  var found = List<Instruction>(), first: Size = 0
   for last, stitch in row {
     invariant first <= last, knitted_from(found) == row[..first]
     invariant every at in first..last {
       last < row.size and row[at] == row[last] and not row[at].is_catch
     }
 
-    invariant if found.last() is some(step) and first < row.size {
-      step.stitch.is_catch or step.stitch != row[first]
+    invariant if found.last() is some(instruction) and first < row.size {
+      instruction.stitch.is_catch or instruction.stitch != row[first]
     }
 
     if not stitch.is_catch and last + 1 < row.size and row[last + 1] == stitch { continue }
 
-    found.push(Step { stitch, count: last + 1 - first })
+    found.push(Instruction { stitch, count: last + 1 - first })
     first = last + 1
   }
 
   found
 }
 
-// What a knitter gets by following the steps.
-spec fn knitted_from(written: [Step]) -> [Stitch] {
-  written.flat_map(step => range_list(0, step.count).map(_ => step.stitch))
+// What a knitter gets by following the instructions.
+spec fn knitted_from(written: [Instruction]) -> [Stitch] {
+  written.flat_map(instruction => range_list(0, instruction.count).map(_ => instruction.stitch))
 }
 
-fn describe(step: Step) -> Text {
-  claim result == printout.step_entry(step)
+fn describe(instruction: Instruction) -> Text {
+  claim result == printout.instruction_text(instruction)
 
-  color = if step.stitch.yarn is :main { "MC" } else { "CC" }
-  remark = if step.stitch.is_catch { " (catch)" } else { "" }
-  "k{step.count} {color}{remark}"
+  color = if instruction.stitch.yarn is :main { "MC" } else { "CC" }
+  remark = if instruction.stitch.is_catch { " (catch)" } else { "" }
+  "k{instruction.count} {color}{remark}"
 }
 
 pub fn Directions.totals(self) -> Text {

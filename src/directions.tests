@@ -27,7 +27,7 @@ test "the working chart has row 1 at the bottom, stitch 1 on the right, and catc
     """
 }
 
-test "a step stops at a change of color, at a catch and at the row's end" {
+test "an instruction stops at a change of color, at a catch and at the row's end" {
   expect usual_directions(chart_of(["##.....#", "##..##.."]), 3).written_rows() == """
     Row 1: k2 CC, k2 MC, k1 MC (catch), k2 MC, k1 CC
     Row 2: k2 CC, k2 MC, k2 CC, k2 MC
@@ -35,7 +35,7 @@ test "a step stops at a change of color, at a catch and at the row's end" {
     """
 }
 
-test "each catch is a step of its own, even beside another" {
+test "each catch is an instruction of its own, even beside another" {
   expect usual_directions(chart_of(["##."]), 0).written_rows()
     == "Row 1: k1 CC (catch), k1 CC (catch), k1 MC (catch)\n"
 }
@@ -54,10 +54,10 @@ fn working_symbols(directions: Directions) -> Text {
 // Follows one written row, and returns what's knitted in the working chart's symbols.
 fn knit(written: Str) -> Text {
   var symbols = ""
-  for step in written.split_text(", ") {
-    (amount, some(kind)) = step.cut(' ') else panic("a step has a color")
-    count = amount.trim_prefix("k").to_int() else panic("a step has a count")
-    at = ["MC", "MC (catch)", "CC", "CC (catch)"].find(kind) else panic("an unknown step")
+  for instruction in written.split_text(", ") {
+    (amount, some(kind)) = instruction.cut(' ') else panic("an instruction has a color")
+    count = amount.trim_prefix("k").to_int() else panic("an instruction has a count")
+    at = ["MC", "MC (catch)", "CC", "CC (catch)"].find(kind) else panic("an unknown instruction")
     symbols.add(".o#X"[at..at + 1].repeat(count))
   }
 

@@ -1,5 +1,5 @@
 // What has to be printed, in a knitter's terms. Only claims use it.
-import ./directions { Step, Stitch, steps }
+import ./directions { Instruction, Stitch, instructions }
 import ./dish { Count, wrapped }
 import ./pattern { Yarn }
 import ./strands { Strand, is_in_long_run, long_strands }
@@ -201,17 +201,17 @@ pub spec fn written_rows(rows: [List<Stitch>], end: Int) -> [u8] {
   require end <= rows.size
 
   if end <= 0 { return [] }
-  entries = steps(rows[end - 1]).map(step => step_entry(step))
+  entries = instructions(rows[end - 1]).map(instruction => instruction_text(instruction))
   written_rows(rows, end - 1) + "Row " + signed_decimal(end) + ": " + entries.join(", ") + "\n"
 }
 
-pub spec fn step_entry(step: Step) -> [u8] {
+pub spec fn instruction_text(instruction: Instruction) -> [u8] {
   opaque
 
   "k"
-    + signed_decimal(step.count)
-    + (if step.stitch.yarn is :contrast { " CC" } else { " MC" })
-    + (if step.stitch.is_catch { " (catch)" } else { "" })
+    + signed_decimal(instruction.count)
+    + (if instruction.stitch.yarn is :contrast { " CC" } else { " MC" })
+    + (if instruction.stitch.is_catch { " (catch)" } else { "" })
 }
 
 pub spec fn totals(rows: [List<Stitch>]) -> [u8] {
@@ -249,13 +249,13 @@ pub spec fn first_stitch_notice(rows: [List<Stitch>], is_jogless: Bool) -> [u8] 
     + ".\n"
 }
 
-// The numbers of those among the first `end` written rows whose first step is a catch.
+// The numbers of those among the first `end` written rows whose first instruction is a catch.
 pub spec fn rows_that_begin_with_a_catch(rows: [List<Stitch>], end: Int) -> [[u8]] {
   require end <= rows.size
 
   if end <= 0 { return [] }
   earlier = rows_that_begin_with_a_catch(rows, end - 1)
-  if steps(rows[end - 1]).first() is some(step) and step.stitch.is_catch {
+  if instructions(rows[end - 1]).first() is some(instruction) and instruction.stitch.is_catch {
     earlier + [signed_decimal(end)]
   } else {
     earlier

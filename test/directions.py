@@ -43,9 +43,10 @@ def check(stitches, rows, limit, options):
     symbols = "".join("oX"[c == "#"] if at in catches else c for at, c in enumerate(colors))
     charted, written = [], []
     for row, marks in enumerate(re.findall("." * stitches, symbols), 1):
-        steps = [f"k{len(step)} {NAMES[step[0]]}" for step in re.findall(r"\.+|#+|o|X", marks)]
+        groups = re.findall(r"\.+|#+|o|X", marks)
+        instructions = [f"k{len(group)} {NAMES[group[0]]}" for group in groups]
         charted.insert(0, f"{marks[::-1]} {row}")
-        written.append(f"Row {row}: {', '.join(steps)}")
+        written.append(f"Row {row}: {', '.join(instructions)}")
 
     assert working_chart.split("\n") == lines[:2] + charted + lines[-2:], arguments
     assert written_rows.split("\n") == written, arguments
