@@ -11,7 +11,7 @@ import serving
 import ./dish { Count, Dish, Hat }
 import ./grid { Grid, Parcel, Side }
 import ./growth { steps_in_lap }
-import ./model { Run }
+import ./model { Recipe }
 import ./pattern { Pattern }
 import ./plain
 import ./plan { Plan }
@@ -73,11 +73,11 @@ pub fn grow(take start: Dish, steps: Size, job: Job) -> Dish {
 
   if job.plan.bands == 1 { return growth.grow(start, job.pattern, steps, job.lap) }
 
-  spec run = Run { start, pattern: job.pattern }
+  spec recipe = Recipe { start, pattern: job.pattern }
   first_steps_alone = 8 * job.plan.good_run
   var grown = start, left = steps, steps_alone = first_steps_alone
   while left > 0 {
-    invariant if is_mail_unmixed() { run.is_on_course(steps, grown, left) }
+    invariant if is_mail_unmixed() { recipe.is_on_course(steps, grown, left) }
 
     before = left
     bands = grow_together(grown, left, job)
@@ -89,7 +89,7 @@ pub fn grow(take start: Dish, steps: Size, job: Job) -> Dish {
       spec stopped = grown
       grown = growth.grow(grown, job.pattern, alone, job.lap)
       proof if is_mail_unmixed() {
-        model.leaves(Run { start: stopped, pattern: job.pattern }, alone, grown, left - alone)
+        model.leaves(Recipe { start: stopped, pattern: job.pattern }, alone, grown, left - alone)
       }
 
       left -= alone
@@ -98,8 +98,8 @@ pub fn grow(take start: Dish, steps: Size, job: Job) -> Dish {
   }
 
   proof if is_mail_unmixed() {
-    model.starts_there(Run { start: grown, pattern: job.pattern })
-    model.only_one_dish(run, steps, grown, plain.grow(run.start, job.pattern, steps))
+    model.starts_there(Recipe { start: grown, pattern: job.pattern })
+    model.only_one_dish(recipe, steps, grown, plain.grow(recipe.start, job.pattern, steps))
   }
 
   grown
@@ -109,12 +109,12 @@ pub fn grow(take start: Dish, steps: Size, job: Job) -> Dish {
 // began as this dish, and got no rows from any other. Each call makes its own boxes and bands.
 pub spec fn is_mail_unmixed() -> Bool {
   every grow_together(start, _, job) returned bands {
-    are_from(bands, Run { start, pattern: job.pattern })
+    are_from(bands, Recipe { start, pattern: job.pattern })
   }
 }
 
-spec fn are_from(bands: [Band], run: Run) -> Bool {
-  every band in bands { band.grid.origin == run }
+spec fn are_from(bands: [Band], recipe: Recipe) -> Bool {
+  every band in bands { band.grid.origin == recipe }
 }
 
 // Grows the bands until they reach their goal or give up.
@@ -159,19 +159,19 @@ fn gather(take stopped: List<Band>, job: Job) -> List<Band> {
 // Puts the bands' cells in the dish, and returns how many of the steps are left. It works out for
 // itself which laps can be skipped, so a wrong goal can't change the chart.
 fn join(bands: [Band], edit grown: Dish, steps: Size, _pattern: Pattern) -> Size {
-  spec run = Run { start: old grown, pattern: _pattern }
-  claim if are_from(bands, run) { run.is_on_course(steps, grown, result) }
+  spec recipe = Recipe { start: old grown, pattern: _pattern }
+  claim if are_from(bands, recipe) { recipe.is_on_course(steps, grown, result) }
 
   age = bands[0].grid.age
   var repeat = bands[0].grid.repeat, rows: Size = 0
   for band in bands {
     invariant if repeat is some(seen) { seen.to <= age }
-    invariant if are_from(bands, run) {
-      every row in 0..rows { run.has_row(age, grown, row) }
+    invariant if are_from(bands, recipe) {
+      every row in 0..rows { recipe.has_row(age, grown, row) }
     }
 
-    invariant if are_from(bands, run) and repeat is some(seen) {
-      every row in 0..rows { run.has_repeated(row, seen.from, seen.to) }
+    invariant if are_from(bands, recipe) and repeat is some(seen) {
+      every row in 0..rows { recipe.has_repeated(row, seen.from, seen.to) }
     }
 
     if band.grid.first_row != rows or band.grid.age != age { panic("a band is out of place") }
@@ -182,13 +182,13 @@ fn join(bands: [Band], edit grown: Dish, steps: Size, _pattern: Pattern) -> Size
 
   if rows != grown.hat.rows { panic("a band is missing") }
   left = growth.steps_needed(steps - age, repeat)
-  proof if are_from(bands, run) {
-    prove run.leads_to(age, grown)
+  proof if are_from(bands, recipe) {
+    prove recipe.leads_to(age, grown)
     if repeat is some(seen) {
-      model.skips_periods(run, seen.from, seen.to, age, steps - age - left, grown)
+      model.skips_periods(recipe, seen.from, seen.to, age, steps - age - left, grown)
     }
 
-    model.leaves(run, steps - left, grown, left)
+    model.leaves(recipe, steps - left, grown, left)
   }
 
   left
@@ -221,7 +221,7 @@ fn Tally.take_bands(edit self) -> List<Band> { replace(edit @stopped, []) }
 
 // Also posts the band's rows for the first round.
 fn Band.new(start: Dish, steps: Size, job: Job, index: Size) -> Band {
-  claim result.grid.origin == Run { start, pattern: job.pattern }
+  claim result.grid.origin == Recipe { start, pattern: job.pattern }
 
   (plan, rows) = (job.plan, start.hat.rows)
   (from, to) = (plan.first_row(index, rows), plan.first_row(index + 1, rows))

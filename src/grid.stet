@@ -4,7 +4,7 @@ part parcels, proofs/grid
 
 import ./dish { Cell, Count, Dish, wrapped }
 import ./layout { Layout, keeps_rows }
-import ./model { Run }
+import ./model { Recipe }
 import ./pattern { Pattern }
 import ./strips { Step, Sweep, close_ring, lanes, load, neighbors, store }
 
@@ -28,35 +28,35 @@ pub type Grid {
   pub readonly repeat: Repeat? = none,  // the latest lap, if it left the own rows as they were
   lap_ago: List<u16> = [],              // the own rows as that lap ended, from stitch 1 on
   lap_end: Size = 0,
-  pub readonly origin: ProofOnly<Run?>,  // none if it has ever been given another run's rows
+  pub readonly origin: ProofOnly<Recipe?>,  // none once it's been given another recipe's rows
 }
   claim strips.has_room(@layout), @lap_end <= @age
   claim @lowest_fresh <= @below, @below + @own <= @end_of_fresh <= @below + @own + @above
-  claim if @origin is some(run) {
-    run.pattern == @pattern
-      and run.start.hat.stitches == @layout.stitches
+  claim if @origin is some(recipe) {
+    recipe.pattern == @pattern
+      and recipe.start.hat.stitches == @layout.stitches
       and if @below == 0 { @first_row == 0 } else { @below <= @first_row }
       and if @above == 0 {
-        @first_row + @own == run.start.hat.rows
+        @first_row + @own == recipe.start.hat.rows
       } else {
-        @first_row + @own + @above <= run.start.hat.rows
+        @first_row + @own + @above <= recipe.start.hat.rows
       }
   }
   // Each fresh row has the plain version's levels.
-  claim if @origin is some(run) {
+  claim if @origin is some(recipe) {
     every row in @lowest_fresh..@end_of_fresh {
-      is_ring(@layout, @levels, row, run, @age, @first_row - @below + row)
+      is_ring(@layout, @levels, row, recipe, @age, @first_row - @below + row)
     }
   }
   claim @lap_ago.is_empty() or @lap_ago.size == 2 * @layout.stitches * @own
-  claim if @origin is some(run) and not @lap_ago.is_empty() {
+  claim if @origin is some(recipe) and not @lap_ago.is_empty() {
     every row in 0..@own {
-      snug(@layout.stitches).holds(@lap_ago, row, run, @lap_end, @first_row + row, 0)
+      snug(@layout.stitches).holds(@lap_ago, row, recipe, @lap_end, @first_row + row, 0)
     }
   }
   claim if @repeat is some(repeat) { repeat.to == @lap_end }
-  claim if @repeat is some(repeat) and @origin is some(run) {
-    every row in @first_row..@first_row + @own { run.has_repeated(row, repeat.from, repeat.to) }
+  claim if @repeat is some(repeat) and @origin is some(recipe) {
+    every row in @first_row..@first_row + @own { recipe.has_repeated(row, repeat.from, repeat.to) }
   }
 
 pub type Side = below | above
@@ -68,11 +68,11 @@ pub data Repeat { from: Size, to: Size } where from < to
 pub fn Grid.new(start: Dish, pattern: Pattern, from: Size, to: Size, margin: Size) -> Grid {
   require from < to <= start.hat.rows
   require from == 0 or 0 < margin <= from, to == start.hat.rows or 0 < margin <= start.hat.rows - to
-  claim result.origin == Run { start, pattern }, result.age == 0
+  claim result.origin == Recipe { start, pattern }, result.age == 0
   claim result.first_row == from, result.own == to - from
 
-  spec run = Run { start, pattern }
-  proof model.starts_there(run)
+  spec recipe = Recipe { start, pattern }
+  proof model.starts_there(recipe)
   below = if from > 0 { margin } else { 0 }
   above = if to < start.hat.rows { margin } else { 0 }
   (own, layout) = (to - from, padded(start.hat.stitches))
@@ -80,8 +80,8 @@ pub fn Grid.new(start: Dish, pattern: Pattern, from: Size, to: Size, margin: Siz
   for row in below..below + own {
     spec before = levels
     write_ring(edit levels, layout, row, start.row(from - below + row))
-    proof keeps_rings(layout, before, levels, row, run, 0, from - below)
-    prove is_ring(layout, levels, row, run, 0, from - below + row)
+    proof keeps_rings(layout, before, levels, row, recipe, 0, from - below)
+    prove is_ring(layout, levels, row, recipe, 0, from - below + row)
   }
 
   Grid {
@@ -94,7 +94,7 @@ pub fn Grid.new(start: Dish, pattern: Pattern, from: Size, to: Size, margin: Siz
     levels,
     lowest_fresh: below,
     end_of_fresh: below + own,
-    origin: proof_only(run),
+    origin: proof_only(recipe),
   }
 }
 
@@ -130,14 +130,14 @@ pub fn Grid.write_cells(self, edit grown: Dish) {
   require grown.hat.stitches == @layout.stitches, @first_row + @own <= grown.hat.rows
   claim grown.hat == old grown.hat
   claim every at in 0..@first_row * grown.hat.stitches { grown.cells[at] == (old grown).cells[at] }
-  claim if @origin is some(run) {
-    every row in @first_row..@first_row + @own { run.has_row(@age, grown, row) }
+  claim if @origin is some(recipe) {
+    every row in @first_row..@first_row + @own { recipe.has_row(@age, grown, row) }
   }
 
   stitches = @layout.stitches
   for row in @first_row..@first_row + @own {
-    invariant if @origin is some(run) {
-      every done in @first_row..row { run.has_row(@age, grown, done) }
+    invariant if @origin is some(recipe) {
+      every done in @first_row..row { recipe.has_row(@age, grown, done) }
     }
 
     @read_ring(row - @first_row + @below, edit grown.cells.chunk(row, stitches))
@@ -146,9 +146,9 @@ pub fn Grid.write_cells(self, edit grown: Dish) {
 
 fn Grid.read_ring(self, row: Size, edit cells: [Cell]) {
   proved require @below <= row < @below + @own, cells.size == @layout.stitches
-  claim if @origin is some(run) {
+  claim if @origin is some(recipe) {
     every stitch in 0..cells.size {
-      model.levels_of(cells[stitch]) == run.levels(@age, @first_row - @below + row, stitch)
+      model.levels_of(cells[stitch]) == recipe.levels(@age, @first_row - @below + row, stitch)
     }
   }
 
@@ -158,8 +158,8 @@ fn Grid.read_ring(self, row: Size, edit cells: [Cell]) {
   pair_up(@levels[food + first..], @levels[dye + first..], edit cells[..join])
   pair_up(@levels[food..], @levels[dye..], edit cells[join..])
 
-  proof if @origin is some(run) {
-    turns_back(@layout, @levels, row, run, @age, @first_row - @below + row, first)
+  proof if @origin is some(recipe) {
+    turns_back(@layout, @levels, row, recipe, @age, @first_row - @below + row, first)
   }
 }
 
@@ -186,22 +186,26 @@ pub fn Grid.end_lap(edit self) {
   @lap_ago.grow_to(saved.stride * @own, 0)
   for row in 0..@own {
     invariant if is_same { @lap_ago == old @lap_ago and not @lap_ago.is_empty() }
-    invariant if @origin is some(run) {
-      every done in 0..row { saved.holds(@lap_ago, done, run, @age, @first_row + done, 0) }
+    invariant if @origin is some(recipe) {
+      every done in 0..row {
+        saved.holds(@lap_ago, done, recipe, @age, @first_row + done, 0)
+      }
     }
 
     spec before = @lap_ago
     is_row_same = save_row(@levels, layout, @below + row, first, edit @lap_ago, row)
     is_same = is_same and is_row_same
-    proof if @origin is some(run) {
-      turns_back(layout, @levels, @below + row, run, @age, @first_row + row, first)
-      keeps_rows(saved, before, @lap_ago, row, run, @age, @first_row, 0)
+    proof if @origin is some(recipe) {
+      turns_back(layout, @levels, @below + row, recipe, @age, @first_row + row, first)
+      keeps_rows(saved, before, @lap_ago, row, recipe, @age, @first_row, 0)
     }
   }
 
-  proof if is_same and @origin is some(run) {
-    prove every row in @first_row..@first_row + @own { run.has_repeated(row, @lap_end, @age) } by {
-      repeats(saved, @lap_ago, row - @first_row, run, @lap_end, @age, row)
+  proof if is_same and @origin is some(recipe) {
+    prove every row in @first_row..@first_row + @own {
+      recipe.has_repeated(row, @lap_end, @age)
+    } by {
+      repeats(saved, @lap_ago, row - @first_row, recipe, @lap_end, @age, row)
     }
   }
 
@@ -287,9 +291,9 @@ pub simd fn Grid.advance(edit self, steps: Size) {
   edit levels = @levels[..]
   for steps_left in reverse 0..steps {
     // The rows that are right reach as far into each margin as there are steps to take.
-    invariant if origin is some(run) {
+    invariant if origin is some(recipe) {
       every row in max(lowest - steps_left, 0)..min(highest + steps_left, last_row) + 1 {
-        is_ring(layout, levels, row, run, end_age - steps_left, base + row)
+        is_ring(layout, levels, row, recipe, end_age - steps_left, base + row)
       }
     }
 
@@ -299,8 +303,8 @@ pub simd fn Grid.advance(edit self, steps: Size) {
     sweep = Sweep { below: max(bottom - 1, 0), bottom, top, above: min(top + 1, last_row) }
     spec step = Step { layout, sweep, pattern, before: levels }
     strips.step(edit levels, layout, sweep, pattern)
-    proof if origin is some(run) {
-      steps_rings(step, levels, run, end_age - steps_left - 1, base)
+    proof if origin is some(recipe) {
+      steps_rings(step, levels, recipe, end_age - steps_left - 1, base)
     }
   }
 

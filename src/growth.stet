@@ -5,7 +5,7 @@
 // and they're skipped.
 import ./dish { Count, Dish }
 import ./grid { Grid, Repeat }
-import ./model { Run }
+import ./model { Recipe }
 import ./pattern { Pattern }
 import ./plain
 
@@ -15,9 +15,9 @@ pub const steps_in_lap = 240
 pub fn grow(take start: Dish, pattern: Pattern, steps: Size, lap: Count = steps_in_lap) -> Dish {
   // It grows exactly what the plain version does.
   claim result == plain.grow(old start, pattern, steps)
-  claim Run { start: old start, pattern }.leads_to(steps, result)
+  claim Recipe { start: old start, pattern }.leads_to(steps, result)
 
-  spec run = Run { start, pattern }
+  spec recipe = Recipe { start, pattern }
   var whole = Grid(start, pattern, 0, start.hat.rows, 0)
   while whole.repeat is none and steps - whole.age >= lap {
     whole.advance(lap)
@@ -28,12 +28,12 @@ pub fn grow(take start: Dish, pattern: Pattern, steps: Size, lap: Count = steps_
   whole.advance(steps_needed(steps - whole.age, whole.repeat))
   var grown = start
   whole.write_cells(edit grown)
-  prove run.leads_to(whole.age, grown)
+  prove recipe.leads_to(whole.age, grown)
   proof if whole.repeat is some(repeat) {
-    model.skips_periods(run, repeat.from, repeat.to, whole.age, steps - whole.age, grown)
+    model.skips_periods(recipe, repeat.from, repeat.to, whole.age, steps - whole.age, grown)
   }
 
-  proof model.only_one_dish(run, steps, grown, plain.grow(run.start, pattern, steps))
+  proof model.only_one_dish(recipe, steps, grown, plain.grow(recipe.start, pattern, steps))
   grown
 }
 

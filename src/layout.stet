@@ -1,6 +1,6 @@
 // Where a list of levels keeps each cell.
 import ./dish { Count }
-import ./model { Levels, Run, blend }
+import ./model { Levels, Recipe, blend }
 
 // Rows are `stride` levels apart. Each has a ring of food, and `dye` levels later a ring of dye.
 pub data Layout { stitches: Count, dye: Size, stride: Size }
@@ -16,7 +16,7 @@ pub spec fn Layout.holds(
   self,
   levels: [u16],
   row: Int,
-  run: Run,
+  recipe: Recipe,
   age: Int,
   hat_row: Int,
   turn: Int,
@@ -24,7 +24,7 @@ pub spec fn Layout.holds(
   opaque
 
   every place in 0..@stitches {
-    @cell(levels, row, place) == run.levels(age, hat_row, place + turn)
+    @cell(levels, row, place) == recipe.levels(age, hat_row, place + turn)
   }
 }
 
@@ -51,15 +51,15 @@ pub proof fn keeps_rows(
   before: [u16],
   after: [u16],
   changed: Int,
-  run: Run,
+  recipe: Recipe,
   age: Int,
   base: Int,
   turn: Int,
 ) {
   require layout.only_changes(changed, before, after)
   claim every row: Int {
-    if row != changed and layout.holds(before, row, run, age, base + row, turn) {
-      layout.holds(after, row, run, age, base + row, turn)
+    if row != changed and layout.holds(before, row, recipe, age, base + row, turn) {
+      layout.holds(after, row, recipe, age, base + row, turn)
     }
   }
 }

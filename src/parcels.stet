@@ -8,12 +8,12 @@ pub type Parcel {
   first_row: Size = 0,
   rows: Size = 0,
   age: Size = 0,
-  pub readonly origin: ProofOnly<Run?> = proof_only(none),
+  pub readonly origin: ProofOnly<Recipe?> = proof_only(none),
 }
   claim @layout.dye % lanes == 0
-  claim if @origin is some(run) {
+  claim if @origin is some(recipe) {
     every row in 0..@rows {
-      @layout.holds(@levels, row, run, @age, @first_row + row, @age)
+      @layout.holds(@levels, row, recipe, @age, @first_row + row, @age)
     }
   }
 
@@ -40,9 +40,9 @@ pub simd fn Grid.pack(self, side: Side, edit parcel: Parcel) {
   first_row = @first_row + skipped
   edit levels = parcel.levels[..]
   for row in 0..rows {
-    invariant if @origin is some(run) {
+    invariant if @origin is some(recipe) {
       every done in 0..row {
-        packed.holds(levels, done, run, @age, first_row + done, @age)
+        packed.holds(levels, done, recipe, @age, first_row + done, @age)
       }
     }
 
@@ -59,25 +59,25 @@ pub simd fn Grid.unpack(edit self, side: Side, parcel: Parcel) {
   require parcel.layout.stitches == @layout.stitches
   claim if parcel.origin == old @origin { @origin == old @origin }
 
-  origin: ProofOnly<Run?> = proof_only(if parcel.origin == @origin { @origin } else { none })
+  origin: ProofOnly<Recipe?> = proof_only(if parcel.origin == @origin { @origin } else { none })
   spec (age, base, lowest, end) = (@age, @first_row - @below, @lowest_fresh, @end_of_fresh)
   (layout, first) = (@layout, if side is :below { 0 } else { @below + @own })
   edit levels = @levels[..]
   for row in first..first + parcel.rows {
-    invariant if origin is some(run) {
-      every fresh in lowest..end { is_ring(layout, levels, fresh, run, age, base + fresh) }
+    invariant if origin is some(recipe) {
+      every fresh in lowest..end { is_ring(layout, levels, fresh, recipe, age, base + fresh) }
     }
 
-    invariant if origin is some(run) {
-      every done in first..row { is_ring(layout, levels, done, run, age, base + done) }
+    invariant if origin is some(recipe) {
+      every done in first..row { is_ring(layout, levels, done, recipe, age, base + done) }
     }
 
     spec before = levels
     copy_row(parcel.levels, parcel.layout, row - first, edit levels, layout, row)
     close_row(edit levels, layout, row)
-    proof if origin is some(run) {
-      unfold parcel.layout.holds(parcel.levels, row - first, run, age, base + row, age)
-      keeps_rings(layout, before, levels, row, run, age, base)
+    proof if origin is some(recipe) {
+      unfold parcel.layout.holds(parcel.levels, row - first, recipe, age, base + row, age)
+      keeps_rings(layout, before, levels, row, recipe, age, base)
     }
   }
 

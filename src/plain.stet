@@ -1,20 +1,20 @@
 // The plain version, which goes a stitch at a time and says what a seed has to grow into. The tool
 // never runs it, and shares no arithmetic with it.
 import ./dish { Cell, Dish }
-import ./model { Run, levels_of }
+import ./model { Recipe, levels_of }
 import ./pattern { Pattern }
 
 pub fn grow(start: Dish, pattern: Pattern, steps: Size) -> Dish {
-  claim Run { start, pattern }.leads_to(steps, result)
+  claim Recipe { start, pattern }.leads_to(steps, result)
 
-  spec run = Run { start, pattern }
+  spec recipe = Recipe { start, pattern }
   var current = start
   for age in 0..steps {
-    // A step from the dish so far is a step of the whole run.
-    invariant run.leads_to(age, current)
+    // A step from the dish so far is the recipe's next step.
+    invariant recipe.leads_to(age, current)
 
     next = step(current, pattern)
-    proof model.resumes(run, age, current, 1, next)
+    proof model.resumes(recipe, age, current, 1, next)
     current = next
   }
 
@@ -28,8 +28,8 @@ pub proof fn has_no_seam(start: Dish, pattern: Pattern, steps: Size, distance: I
 
   moved = start.shifted(distance)
   model.shift_carries_through(
-    Run { start, pattern },
-    Run { start: moved, pattern },
+    Recipe { start, pattern },
+    Recipe { start: moved, pattern },
     distance,
     steps,
     grow(start, pattern, steps),
@@ -38,7 +38,7 @@ pub proof fn has_no_seam(start: Dish, pattern: Pattern, steps: Size, distance: I
 }
 
 fn step(before: Dish, pattern: Pattern) -> Dish {
-  claim Run { start: before, pattern }.leads_to(1, result)
+  claim Recipe { start: before, pattern }.leads_to(1, result)
 
   stitches = before.hat.stitches
   cells = List.filled_by(before.cells.size, at => {
@@ -50,26 +50,26 @@ fn step(before: Dish, pattern: Pattern) -> Dish {
 
 fn next_cell(before: Dish, row: Int, stitch: Int, pattern: Pattern) -> Cell {
   require 0 <= row < before.hat.rows
-  claim levels_of(result) == Run { start: before, pattern }.levels(1, row, stitch)
+  claim levels_of(result) == Recipe { start: before, pattern }.levels(1, row, stitch)
 
-  spec run = Run { start: before, pattern }
+  spec recipe = Recipe { start: before, pattern }
   proof {
-    model.one_step(run, 0, row, stitch)
-    unfold run.sideways(0, row - 1, stitch)
-    unfold run.sideways(0, row, stitch)
-    unfold run.sideways(0, row + 1, stitch)
+    model.one_step(recipe, 0, row, stitch)
+    unfold recipe.sideways(0, row - 1, stitch)
+    unfold recipe.sideways(0, row, stitch)
+    unfold recipe.sideways(0, row + 1, stitch)
   }
 
   spec blurred = model.blend(
-    run.sideways(0, row - 1, stitch),
-    run.sideways(0, row, stitch),
-    run.sideways(0, row + 1, stitch),
+    recipe.sideways(0, row - 1, stitch),
+    recipe.sideways(0, row, stitch),
+    recipe.sideways(0, row + 1, stitch),
   )
   food = blur(before, row, stitch, cell => cell.food)
   own_dye = cell_at(before, row, stitch).dye
   dye = (blur(before, row, stitch, cell => cell.dye) + own_dye + 1) / 2
   prove food == blurred.food
-  prove own_dye == run.levels(0, row, stitch).dye
+  prove own_dye == recipe.levels(0, row, stitch).dye
   prove dye == model.halfway(blurred.dye, own_dye)
 
   eaten = food * min(2 * (dye * dye / 65_536), 65_535) / 65_536
@@ -88,7 +88,7 @@ fn one_two_one(level: fn(Int) -> Int) -> Int { ((level(-1) + level(1) + 1) / 2 +
 // The sides are joined, and the top and bottom rows are their own neighbors.
 fn cell_at(before: Dish, row: Int, stitch: Int) -> Cell {
   claim every pattern: Pattern {
-    levels_of(result) == Run { start: before, pattern }.levels(0, row, stitch)
+    levels_of(result) == Recipe { start: before, pattern }.levels(0, row, stitch)
   }
 
   hat = before.hat
