@@ -81,7 +81,7 @@ pub fn grow(take start: Dish, steps: Size, job: Job) -> Dish {
 
     before = left
     bands = grow_together(grown, left, job)
-    left = join(bands, edit grown, left, job.pattern)
+    left = merge(bands, edit grown, left, proof_only(job.pattern))
     if before - left >= job.plan.good_run {
       steps_alone = first_steps_alone
     } else if left > 0 {
@@ -158,8 +158,8 @@ fn gather(take stopped: List<Band>, job: Job) -> List<Band> {
 
 // Puts the bands' cells in the dish, and returns how many of the steps are left. It works out for
 // itself which laps can be skipped, so a wrong goal can't change the chart.
-fn join(bands: [Band], edit grown: Dish, steps: Size, _pattern: Pattern) -> Size {
-  spec recipe = Recipe { start: old grown, pattern: _pattern }
+fn merge(bands: [Band], edit grown: Dish, steps: Size, pattern: ProofOnly<Pattern>) -> Size {
+  spec recipe = Recipe { start: old grown, pattern }
   claim if are_from(bands, recipe) { recipe.is_on_course(steps, grown, result) }
 
   age = bands[0].grid.age

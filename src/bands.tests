@@ -20,7 +20,7 @@ fn grow_in_turns(start: Dish, steps: Size, job: Job, turns: [Int]) -> (Dish, Siz
     var bands = List.filled_by(job.plan.bands, index => Band(start, steps, job, index))
     for turn in turns { _ = bands[turn % job.plan.bands].try_round(job, 0) }
     bands.reverse()  // They can be handed in in any order.
-    left = join(gather(bands, job), edit grown, steps, job.pattern)
+    left = merge(gather(bands, job), edit grown, steps, proof_only(job.pattern))
     (grown, left)
   }
 }

@@ -154,9 +154,9 @@ fn Grid.read_ring(self, row: Size, edit cells: [Cell]) {
 
   first = (-@age).floor_mod(@layout.stitches)
   (food, dye) = (@layout.stride * row, @layout.stride * row + @layout.dye)
-  join = cells.size - first
-  pair_up(@levels[food + first..], @levels[dye + first..], edit cells[..join])
-  pair_up(@levels[food..], @levels[dye..], edit cells[join..])
+  cut = cells.size - first
+  pair_up(@levels[food + first..], @levels[dye + first..], edit cells[..cut])
+  pair_up(@levels[food..], @levels[dye..], edit cells[cut..])
 
   proof if @origin is some(recipe) {
     turns_back(@layout, @levels, row, recipe, @age, @first_row - @below + row, first)
