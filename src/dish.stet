@@ -52,6 +52,11 @@ pub spec fn wrapped(stitch: Int, stitches: Int) -> Int {
   (stitch % stitches + stitches) % stitches
 }
 
+// Where a stitch is once its ring has been turned by `cut`, which is at most one whole turn.
+pub spec fn turned(stitch: Int, cut: Int, stitches: Int) -> Int {
+  if stitch + cut < stitches { stitch + cut } else { stitch + cut - stitches }
+}
+
 pub proof fn moves_together(a: Int, b: Int, distance: Int, stitches: Int) {
   require stitches > 0, wrapped(a, stitches) == wrapped(b, stitches)
   claim wrapped(a + distance, stitches) == wrapped(b + distance, stitches)
@@ -69,8 +74,9 @@ pub fn Dish.shifted(take self, distance: Int) -> Dish {
 
   (stitches, cut) = (@hat.stitches, distance.floor_mod(@hat.stitches))
   prove every stitch in 0..stitches {
-    wrapped(stitch + distance, stitches)
-      == if stitch + cut < stitches { stitch + cut } else { stitch + cut - stitches }
+    wrapped(stitch + distance, stitches) == turned(stitch, cut, stitches)
+  } by {
+    moves_together(distance, cut, stitch, stitches)
   }
 
   var moved = self
@@ -84,9 +90,7 @@ pub fn Dish.shifted(take self, distance: Int) -> Dish {
 // Three reversals turn a row without a copy of it.
 fn turn(edit cells: [Cell], cut: Size) {
   require cut <= cells.size
-  claim every at in 0..cells.size {
-    cells[if at + cut < cells.size { at + cut } else { at + cut - cells.size }] == (old cells)[at]
-  }
+  claim every at in 0..cells.size { cells[turned(at, cut, cells.size)] == (old cells)[at] }
 
   cells.reverse()
   cells[..cut].reverse()

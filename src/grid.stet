@@ -2,7 +2,7 @@
 // the cells turns them back.
 part parcels, proofs/grid
 
-import ./dish { Cell, Count, Dish, wrapped }
+import ./dish { Cell, Count, Dish, turned, wrapped }
 import ./layout { Layout, keeps_rows }
 import ./model { Recipe }
 import ./pattern { Pattern }
@@ -168,11 +168,6 @@ fn pair_up(food: [u16], dye: [u16], edit cells: [Cell]) {
   claim every at in 0..cells.size { cells[at] == Cell { food: food[at], dye: dye[at] } }
 
   for at in 0..cells.size { cells[at] = Cell { food: food[at], dye: dye[at] } }
-}
-
-// Where a stitch is in a ring that has stitch 1 at `first`.
-spec fn turned(stitch: Int, first: Int, stitches: Int) -> Int {
-  if stitch < stitches - first { stitch + first } else { stitch + first - stitches }
 }
 
 // Notes whether the band's own rows are as they were at the end of the lap before.

@@ -1,6 +1,6 @@
 // Proofs that the hat has no seam. The tool runs nothing here.
 import ./chart { Chart }
-import ./dish { Dish, wrapped }
+import ./dish { Dish, turned, wrapped }
 import ./pattern { Pattern, Yarn }
 import ./plain
 import ./printout { symbols }
@@ -41,10 +41,6 @@ proof fn flags_shift(row: [Yarn], moved: [Yarn], shift: Int, limit: Int, stitch:
   // A long run is still one after a turn, and after the turn back.
   keeps_long_runs(row, moved, cut, limit, stitch)
   keeps_long_runs(moved, row, size - cut, limit, turned(stitch, cut, size))
-}
-
-spec fn turned(stitch: Int, cut: Int, size: Int) -> Int {
-  if stitch + cut < size { stitch + cut } else { stitch + cut - size }
 }
 
 proof fn keeps_long_runs(row: [Yarn], moved: [Yarn], cut: Int, limit: Int, stitch: Int) {
