@@ -75,19 +75,6 @@ pub fn long_strands(row: [Yarn], limit: Size) -> List<Strand> {
 pub fn flags(row: [Yarn], limit: Size) -> List<Bool> {
   claim result.size == row.size
 
-  // Wherever a knitter starts counting, more than `limit` stitches of one color are all flagged.
-  claim every first in 0..row.size {
-    every length in 1..=row.size {
-      every stitch in 0..row.size {
-        if is_run(row, first, length)
-            and length > limit
-            and distance(first, stitch, row.size) < length {
-          result[stitch]
-        }
-      }
-    }
-  }
-
   // No stitch is flagged for nothing.
   claim every stitch in 0..row.size {
     if result[stitch] {
@@ -95,6 +82,8 @@ pub fn flags(row: [Yarn], limit: Size) -> List<Bool> {
     }
   }
 
+  // Wherever a knitter starts counting, more than `limit` stitches of one color are all flagged,
+  // and no others are.
   claim every stitch in 0..row.size { result[stitch] == is_in_long_run(row, limit, stitch) }
 
   found = long_strands(row, limit)
