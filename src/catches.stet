@@ -80,11 +80,6 @@ fn catch_strand(
   var rest = first
   while end - rest > limit {
     invariant first <= rest <= end
-    invariant every at in 0..caught.size {
-      if at < first or at >= rest or end - first <= limit { caught[at] == (old caught)[at] }
-    }
-
-    invariant every start in first..rest { has_catch(caught, start, start + limit + 1) }
     invariant every at in first..rest {
       if caught[at] {
         follows_steps(caught[..at], first, end, stitches, limit, is_jogless)

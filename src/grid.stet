@@ -3,7 +3,7 @@
 part parcels, proofs/grid
 
 import ./dish { Cell, Count, Dish, turned, wrapped }
-import ./layout { Layout, keeps_rows }
+import ./layout { Layout }
 import ./model { Recipe }
 import ./pattern { Pattern }
 import ./strips { Step, Sweep, close_ring, lanes, load, neighbors, store }
@@ -136,10 +136,6 @@ pub fn Grid.write_cells(self, edit grown: Dish) {
 
   stitches = @layout.stitches
   for row in @first_row..@first_row + @own {
-    invariant if @origin is some(recipe) {
-      every done in @first_row..row { recipe.has_row(@age, grown, done) }
-    }
-
     @read_ring(row - @first_row + @below, edit grown.cells.chunk(row, stitches))
   }
 }
@@ -187,12 +183,10 @@ pub fn Grid.end_lap(edit self) {
       }
     }
 
-    spec before = @lap_ago
     is_row_same = save_row(@levels, layout, @below + row, first, edit @lap_ago, row)
     is_same = is_same and is_row_same
     proof if @origin is some(recipe) {
       turns_back(layout, @levels, @below + row, recipe, @age, @first_row + row, first)
-      keeps_rows(saved, before, @lap_ago, row, recipe, @age, @first_row, 0)
     }
   }
 

@@ -44,22 +44,3 @@ pub spec fn Layout.only_changes(self, row: Int, before: [u16], after: [u16]) -> 
     @stride * row <= at < @stride * row + @stride or after[at] == before[at]
   }
 }
-
-// `base` is the row of the hat that the list's first row stands for.
-pub proof fn keeps_rows(
-  layout: Layout,
-  before: [u16],
-  after: [u16],
-  changed: Int,
-  recipe: Recipe,
-  age: Int,
-  base: Int,
-  turn: Int,
-) {
-  require layout.only_changes(changed, before, after)
-  claim every row: Int {
-    if row != changed and layout.holds(before, row, recipe, age, base + row, turn) {
-      layout.holds(after, row, recipe, age, base + row, turn)
-    }
-  }
-}

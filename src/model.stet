@@ -240,14 +240,7 @@ pub proof fn shift_carries_through(
   require age >= 0, recipe.leads_to(age, a), other.leads_to(age, b)
   claim b.is_shift_of(a, distance)
 
-  hat = a.hat
-
   stays_in_step(recipe, 0, other, 0, distance, age)
-  prove every row in 0..hat.rows {
-    every stitch in 0..hat.stitches {
-      b.cell(row, other.around(stitch + distance)) == a.cell(row, stitch)
-    }
-  }
 }
 
 // Once every row has repeated, any number of whole periods can be left out.

@@ -34,9 +34,6 @@ proof fn flags_shift(row: [Yarn], moved: [Yarn], shift: Int, limit: Int, stitch:
     == is_in_long_run(row, limit, stitch)
 
   (size, cut) = (row.size, wrapped(shift, row.size))
-  prove every at in 0..size { wrapped(at + shift, size) == turned(at, cut, size) } by {
-    dish.moves_together(shift, cut, at, size)
-  }
 
   // A long run is still one after a turn, and after the turn back.
   keeps_long_runs(row, moved, cut, limit, stitch)

@@ -121,7 +121,6 @@ inline fn step_strip(
 
     above = min(at + stride, end)
     spec next = min(row + 1, sweep.above)
-    prove above == stride * next
     food_above = blur_sideways(levels, food + above)
     dye_above = blur_sideways(levels, dye + above)
     proof blurs(whole, levels, next, first, food_above, dye_above)
