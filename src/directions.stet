@@ -67,17 +67,17 @@ pub fn Directions.working_chart(self) -> Text {
   spec lines = @rows.map(row => printout.working_symbols(row))
   claim result == printout.framed(key, frame.ruler(@stitches), lines)
 
-  frame.draw(key, @stitches, @rows, row => symbols(row))
+  frame.draw(key, @stitches, @rows, CatchSymbols {})
 }
 
-fn symbols(row: [Stitch]) -> Text {
-  claim result == printout.working_symbols(row)
+data CatchSymbols {}
 
-  var line = ""
-  line.reserve(row.size)
-  for stitch in reverse row { line.push(symbol(stitch.yarn, stitch.is_catch)) }
+CatchSymbols is frame.Symbols<Stitch> {
+  spec fn line(self, row: [Stitch]) -> [u8] { printout.working_symbols(row) }
 
-  line
+  fn add_row(self, edit drawn: Text, row: [Stitch]) {
+    for stitch in reverse row { drawn.push(symbol(stitch.yarn, stitch.is_catch)) }
+  }
 }
 
 pub fn Directions.written_rows(self) -> Text {

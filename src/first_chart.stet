@@ -24,21 +24,20 @@ pub fn text(knitted: Chart, limit: Size) -> Text {
   spec lines = knitted.rows.map(row => printout.symbols(row, limit))
   claim result == printout.framed(key, frame.ruler(knitted.stitches), lines)
 
-  prove every row in knitted.rows { symbols(row, limit) == printout.symbols(row, limit) }
-  frame.draw(key, knitted.stitches, knitted.rows, row => symbols(row, limit))
+  frame.draw(key, knitted.stitches, knitted.rows, FlagSymbols { limit })
 }
 
-fn symbols(row: [Yarn], limit: Size) -> Text {
-  claim result == printout.symbols(row, limit)
+data FlagSymbols { limit: Size }
 
-  flagged = strands.flags(row, limit)
-  var line = ""
-  line.reserve(row.size)
-  for stitch, yarn in reverse row {
-    invariant line == printout.symbols(row, limit)[..row.size - stitch]
+FlagSymbols is frame.Symbols<Yarn> {
+  spec fn line(self, row: [Yarn]) -> [u8] { printout.symbols(row, @limit) }
 
-    line.push(symbol(yarn, flagged[stitch]))
+  fn add_row(self, edit drawn: Text, row: [Yarn]) {
+    flagged = strands.flags(row, @limit)
+    for stitch, yarn in reverse row {
+      invariant drawn == old drawn + @line(row)[..row.size - stitch]
+
+      drawn.push(symbol(yarn, flagged[stitch]))
+    }
   }
-
-  line
 }

@@ -3,9 +3,16 @@
 import ./dish { Count }
 import ./printout
 
-// `symbols` gives a row as it's printed, with stitch 1 on the right.
-pub fn draw<T>(key: Str, stitches: Count, rows: [List<T>], symbols: fn([T]) -> Text) -> Text {
-  spec lines = rows.map(row => symbols(row))
+// How a chart shows a row of T, with stitch 1 on the right. It adds to the chart's text, so that no
+// row needs a text of its own.
+pub trait Symbols<T> {
+  spec line(self, row: [T]) -> [u8]
+  add_row(self, edit drawn: Text, row: [T])
+    claim drawn == old drawn + @line(row)
+}
+
+pub fn draw<T, S: Symbols<T>>(key: Str, stitches: Count, rows: [List<T>], symbols: S) -> Text {
+  spec lines = rows.map(row => symbols.line(row))
   claim result == printout.framed(key, ruler(stitches), lines)
 
   (numbers, ticks) = ruler(stitches)
@@ -14,7 +21,7 @@ pub fn draw<T>(key: Str, stitches: Count, rows: [List<T>], symbols: fn([T]) -> T
   for index, row in reverse rows {
     invariant text == head + printout.numbered_from(lines, index)
 
-    text.add(symbols(row))
+    symbols.add_row(edit text, row)
     text.add(" {index + 1}\n")
   }
 
