@@ -84,8 +84,8 @@ passes behind, and how many those are.
 | `--directions` | | It adds the working chart, the written rows and the totals. |
 | `--jogless` | | It moves catches off stitch 1, and needs `--directions`. |
 
-On four cores, a 120 by 60 hat took roughly 25 ms, and 1000 by 1000 took roughly 2 s. Those times
-are rough, and vary with the machine. Extra cores stay busy and save little on a typical hat, so set
+On four cores, a 120 by 60 hat took about 25 ms, and 1000 by 1000 a little over 2 s. Those times are
+rough, and vary with the machine. Extra cores stay busy and save little on a typical hat, so set
 `STET_CORES=1` if you grow several charts at once.
 
 ### If the pattern doesn't come out
